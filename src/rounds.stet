@@ -1,0 +1,68 @@
+// Splits a batch's history into rounds of tinting and measuring.
+import ./batches { Addition, Batch, Sample }
+import ./color { Color }
+
+// The additions since the previous sample was drawn, and the sample that first contained them.
+// Additions that come after a batch's last sample make a last round that has no sample.
+pub data Round {
+  additions: List<Addition>,
+  sample: Sample?,
+  start: Moment,
+  end: Moment,
+  stirred: Duration,        // from the batch's latest addition to the end of the round
+  stirring_owed: Duration,  // how far that falls short of the required time
+}
+
+pub fn Round.is_premature(self) -> Bool { @sample is not none and @stirring_owed > 0s }
+
+// Returns the round's reading, unless it has none or its sample was premature.
+pub fn Round.trusted_color(self) -> Color? {
+  if @stirring_owed > 0s { none } else { @sample?.color }
+}
+
+// Builds the round that holds the batch's additions from `first` up to `next`.
+fn round_of(
+  batch: Batch,
+  first: Int,
+  next: Int,
+  sample: Sample?,
+  start: Moment,
+  end: Moment,
+) -> Round {
+  disturbed = if next == 0 { batch.loaded } else { batch.additions[next - 1].at }
+  stirred = batch.stirring_between(disturbed, end)
+  stirring_owed = max(batch.ticket.required_stirring - stirred, 0s)
+  Round { additions: batch.additions[first..next], sample, start, end, stirred, stirring_owed }
+}
+
+pub fn split(batch: Batch) -> List<Round> {
+  // Each addition is in exactly one round.
+  claim result.flat_map(round => round.additions) == batch.additions
+
+  // Each sample ends one round, and only the last round can be without one.
+  claim batch.samples.size <= result.size <= batch.samples.size + 1
+  claim every i, sample in batch.samples { identical(result[i].sample, some(sample)) }
+
+  // A sample contains just the additions that were dispensed before it was drawn.
+  claim every i, sample in batch.samples {
+    every k, round in result {
+      every addition in round.additions { (addition.at < sample.drawn) == (k <= i) }
+    }
+  }
+
+  additions = batch.additions
+  var rounds = List<Round>(), next = 0, start = batch.loaded
+  for sample in batch.samples {
+    first = next
+    while next < additions.size and additions[next].at < sample.drawn { next += 1 }
+    rounds.push(round_of(batch, first, next, sample, start, sample.drawn))
+    start = sample.drawn
+  }
+
+  if next < additions.size {
+    end = batch.unloaded else additions[additions.size - 1].at
+    rounds.push(round_of(batch, next, additions.size, none, additions[next].at, end))
+  }
+
+  rounds
+}
