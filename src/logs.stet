@@ -1,0 +1,163 @@
+// Gathers the rows of the three logs into batches. A row that has no place in a batch is refused,
+// since leaving it out would tell a false story.
+import time
+import ./batches { Addition, Batch, Grams, Run, Sample, Ticket }
+import ./color { Color, no_change }
+import ./log_rows { BadLog, DispenserRow, LabRow, MixerRow, Place }
+
+data Reading { drawn: Moment, measured: Moment, color: Color }
+
+// A start or a stop of a mixer.
+data Switch { at: Moment, place: Place }
+
+// A batch whose rows are still in the order of the logs.
+data Draft {
+  ticket: Ticket,
+  loaded: Moment,
+  utc_offset: time.Offset,
+  unloaded: Moment? = none,
+  starts: List<Switch> = [],
+  stops: List<Switch> = [],
+  additions: List<Addition> = [],
+  dispensed: Grams = 0,
+  readings: List<Reading> = [],
+}
+
+type Drafts { by_name: Map<Text, Draft> = Map() }
+
+// Returns the batches in the order they were loaded.
+pub fn read_batches(mixer: Str, dispenser: Str, lab: Str) -> List<Batch> {
+  var drafts = Drafts {}
+
+  // The loads and unloads come first, as every other row is checked against them.
+  var events = log_rows.read<MixerRow>(:mixer, mixer)
+  events.sort_by(((_, row)) => match row.event {
+    :load => 0
+    :unload => 1
+    :start | :stop => 2
+  })
+
+  for (place, row) in events { drafts.add_event(place, row) }
+  for (place, row) in log_rows.read<DispenserRow>(:dispenser, dispenser) {
+    drafts.add_addition(place, row)
+  }
+
+  for (place, row) in log_rows.read<LabRow>(:lab, lab) { drafts.add_reading(place, row) }
+
+  var batches = List<Batch>()
+  for name, draft in drafts.by_name { batches.push(draft.finish(name)) }
+  batches.sort_by(batch => (batch.loaded, batch.name[..]))
+  batches
+}
+
+// Finds a batch, which has to be in its mixer at the given moment.
+fn Drafts.in_mixer(self, name: Str, at: Moment, place: Place) -> edit Draft fails BadLog {
+  edit draft = @by_name.get(name) else fail place.problem("the mixer log never loads batch {name}")
+  if at < draft.loaded { fail place.problem("this is before batch {name} was loaded") }
+  if draft.unloaded is some(unloaded) and at > unloaded {
+    fail place.problem("this is after batch {name} was unloaded")
+  }
+
+  draft
+}
+
+fn Drafts.add_event(edit self, place: Place, row: MixerRow) {
+  (at, utc_offset) = place.zoned_time("time", row.time)
+  match row.event {
+    :load => {
+      if @by_name.has(row.batch) { fail place.problem("batch {row.batch} is loaded twice") }
+      @by_name[row.batch] = Draft { ticket: ticket_of(place, row), loaded: at, utc_offset }
+    }
+    :unload => {
+      if @by_name.get(row.batch)?.unloaded is not none {
+        fail place.problem("batch {row.batch} is unloaded twice")
+      }
+
+      @in_mixer(row.batch, at, place).unloaded = at
+    }
+    :start => @in_mixer(row.batch, at, place).starts.push(Switch { at, place })
+    :stop => @in_mixer(row.batch, at, place).stops.push(Switch { at, place })
+  }
+}
+
+fn ticket_of(place: Place, row: MixerRow) -> Ticket {
+  minutes = row.stir_minutes else fail place.problem("a load needs stir_minutes")
+  Ticket {
+    mixer: row.mixer else fail place.problem("a load needs mixer"),
+    paint: row.kg else fail place.problem("a load needs kg"),
+    required_stirring: Duration.from_float_seconds(minutes * 60.0)
+      else panic("a million minutes is a valid duration"),
+    target: Color {
+      l: row.target_l else fail place.problem("a load needs target_l"),
+      a: row.target_a else fail place.problem("a load needs target_a"),
+      b: row.target_b else fail place.problem("a load needs target_b"),
+    },
+    tolerance: row.tolerance else fail place.problem("a load needs tolerance"),
+  }
+}
+
+fn Drafts.add_addition(edit self, place: Place, row: DispenserRow) {
+  at = place.moment("time", row.time)
+  edit draft = @in_mixer(row.batch, at, place)
+  if row.grams == 0 { return }  // An aborted shot leaves nothing to stir in.
+  draft.dispensed = draft.dispensed.checked_add(row.grams)
+    else fail place.problem("batch {row.batch} has more grams than can be added up")
+  draft.additions.push(Addition { at, colorant: row.colorant, grams: row.grams })
+}
+
+fn Drafts.add_reading(edit self, place: Place, row: LabRow) {
+  drawn = place.moment("drawn", row.drawn)
+  measured = place.moment("measured", row.measured)
+  if measured < drawn {
+    fail place.problem("the sample is measured before it's drawn")
+  }
+
+  reading = Reading { drawn, measured, color: Color { l: row.l, a: row.a, b: row.b } }
+  @in_mixer(row.batch, drawn, place).readings.push(reading)
+}
+
+fn Draft.finish(self, name: Str) -> Batch {
+  readings = @readings.sorted_by(each => (each.drawn, each.color.l, each.color.a, each.color.b))
+  Batch {
+    name,
+    ticket: @ticket,
+    loaded: @loaded,
+    unloaded: @unloaded,
+    utc_offset: @utc_offset,
+    runs: @runs(),
+    additions: @additions.sorted_by(each => (each.at, each.colorant[..], each.grams)),
+    samples: readings.chunks_by(each => each.drawn).map(same_draw => sample_of(same_draw)),
+  }
+}
+
+// Pairs the nth start with the nth stop, so that a stop and a start with the same time may be in
+// either order in the log.
+fn Draft.runs(self) -> List<Run> {
+  starts = @starts.sorted_by(each => each.at)
+  stops = @stops.sorted_by(each => each.at)
+  var runs = List<Run>()
+  for i in 0..max(starts.size, stops.size) {
+    if i < stops.size and (i >= starts.size or stops[i].at < starts[i].at) {
+      fail stops[i].place.problem("the mixer is stopped when it isn't running")
+    }
+
+    if i > 0 and (i > stops.size or starts[i].at < stops[i - 1].at) {
+      fail starts[i].place.problem("the mixer is started when it's already running")
+    }
+
+    runs.push(Run { start: starts[i].at, stop: stops.get(i)?.at else @unloaded })
+  }
+
+  runs
+}
+
+fn sample_of(readings: [Reading]) -> Sample {
+  var total = no_change, measured = readings[0].measured
+  for reading in readings {
+    total = total.plus(reading.color)
+    measured = min(measured, reading.measured)
+  }
+
+  color = total.times(1.0 / F64(readings.size))
+  Sample { drawn: readings[0].drawn, measured, color, readings: readings.size }
+}

@@ -1,0 +1,112 @@
+import ./fixtures { add, lab, minute }
+
+const mixer_header = "time,batch,event,mixer,kg,stir_minutes,target_l,target_a,target_b,tolerance"
+const load = "@00,B1,load,M1,100,2.5,50,1,-2,0.8"
+
+// In a row, `@05` stands for five minutes past the epoch.
+fn log_of(header: Str, rows: [Str]) -> Text {
+  var text = "{header}\n"
+  for row in rows {
+    cells = row.split(',').map(cell => {
+      if cell.strip_prefix("@") is some(minutes) { "1970-01-01T00:{minutes}:00Z" } else { "{cell}" }
+    })
+
+    text.add("{cells.join(",")}\n")
+  }
+
+  text
+}
+
+fn read(mixer: [Str] = [load], dispenser: [Str] = [], readings: [Str] = []) -> List<Batch> {
+  read_batches(
+    log_of(mixer_header, mixer),
+    log_of("time,batch,colorant,grams", dispenser),
+    log_of("drawn,measured,batch,l,a,b", readings),
+  )
+}
+
+fn refusal(mixer: [Str] = [load], dispenser: [Str] = [], readings: [Str] = []) -> Text {
+  _ = read(mixer, dispenser, readings) catch e { return "{e.log.name} {e.line}: {e.message}" }
+  "accepted"
+}
+
+test "a load gives the ticket" {
+  expect read()[0].ticket == Ticket {
+    mixer: "M1",
+    paint: 100,
+    required_stirring: 150s,
+    target: lab(50.0, 1.0, -2.0),
+    tolerance: 0.8,
+  }
+}
+
+test "additions are put in order of time, whatever their offsets, and empty shots are left out" {
+  rows: List<Str> = ["@09,B1,red,5", "1970-01-01T01:03:00+01:00, B1 , blue , 7", "@04,B1,red,0"]
+  expect read(dispenser: rows)[0].additions == [add(3, "blue", 7), add(9, "red", 5)]
+}
+
+test "samples are in the order they were drawn, and readings of the same one are averaged" {
+  rows: List<Str> = ["@20,@25,B1,50,0,0", "@10,@50,B1,41,2,0", "@10,@30,B1,43,4,0"]
+  expect read(readings: rows)[0].samples == [
+    Sample { drawn: minute(10), measured: minute(30), color: lab(42.0, 3.0, 0.0), readings: 2 },
+    Sample { drawn: minute(20), measured: minute(25), color: lab(50.0, 0.0, 0.0), readings: 1 },
+  ]
+}
+
+test "a mixer can stop and start at the same moment, and unloading stops it" {
+  rows: List<Str> = [
+    "@30,B1,unload,,,,,,,",
+    "@10,B1,start,,,,,,,",
+    "@10,B1,stop,,,,,,,",
+    "@01,B1,start,,,,,,,",
+    load,
+  ]
+
+  expect read(rows)[0].runs
+    == [Run { start: minute(1), stop: minute(10) }, Run { start: minute(10), stop: minute(30) }]
+}
+
+test "a mixer log that contradicts itself is refused" {
+  (start, stop, unload) = ("@05,B1,start,,,,,,,", "@04,B1,stop,,,,,,,", "@03,B1,unload,,,,,,,")
+  expect refusal([load, load]) == "mixer 3: batch B1 is loaded twice"
+  expect refusal([load, unload, unload]) == "mixer 4: batch B1 is unloaded twice"
+  expect refusal([load, start, start]) == "mixer 4: the mixer is started when it's already running"
+  expect refusal([load, start, stop]) == "mixer 4: the mixer is stopped when it isn't running"
+  expect refusal([load, stop]) == "mixer 3: the mixer is stopped when it isn't running"
+  expect refusal([load, start, unload]) == "mixer 3: this is after batch B1 was unloaded"
+  expect refusal(["@00,B1,load,M1,100,10,50,,0,1"]) == "mixer 2: a load needs target_a"
+}
+
+test "a row that has no place in a batch is refused" {
+  stay: List<Str> = ["@10,B1,load,M1,100,10,50,0,0,1", "@20,B1,unload,,,,,,,"]
+  expect refusal(stay, ["@15,B2,red,1"]) == "dispenser 2: the mixer log never loads batch B2"
+  expect refusal(stay, ["@09,B1,red,1"]) == "dispenser 2: this is before batch B1 was loaded"
+  expect refusal(stay, [], ["@21,@22,B1,1,2,3"]) == "lab 2: this is after batch B1 was unloaded"
+  expect refusal(stay, [], ["@15,@14,B1,1,2,3"])
+    == "lab 2: the sample is measured before it's drawn"
+  expect refusal(stay, ["@10,B1,red,1"], ["@20,@59,B1,1,2,3"]) == "accepted"
+}
+
+test "a bad cell is refused with its line and column" {
+  expect refusal(dispenser: ["@01,B1,red,1", "@01,B1,red,-1"])
+    == "dispenser 3: grams: can't be negative"
+  expect refusal(dispenser: ["@01,B1,,1"]) == "dispenser 2: colorant: can't be blank"
+  expect refusal(["@00,B1,load,M1,0,10,50,0,0,1"]) == "mixer 2: kg: must be above 0"
+  expect refusal(readings: ["@01,@02,B1,1e300,0,0"]) == "lab 2: l: must be from -1000000 to 1000000"
+  expect refusal(readings: ["@01,@02,B1,NaN,0,0"]).starts_with("lab 2: l: ")
+  expect refusal(dispenser: ["1970-01-01T00:05:00,B1,red,1"])
+    == "dispenser 2: time: expected a time such as 2027-01-04T08:30:00+01:00"
+  expect refusal(dispenser: ["@01,B1,red"])
+    == "dispenser 2: a row has a different number of cells than the header"
+}
+
+test "grams that would overflow are refused" {
+  huge = "@01,B1,red,9000000000000000"
+  expect refusal(dispenser: [huge, huge])
+    == "dispenser 3: batch B1 has more grams than can be added up"
+}
+
+test "a log with the wrong columns is refused, even if it has no rows" {
+  expect read_batches(mixer_header, "time,batch,grams\n", "") fails BadLog { log: :dispenser, .. }
+  expect read_batches("", "", "") fails BadLog { log: :mixer, .. }
+}
