@@ -37,6 +37,16 @@ pub data Batch {
   },
     every i in 1..samples.size { samples[i - 1].drawn < samples[i].drawn }
 
+// Returns the grams of colorant for each kilogram of paint.
+pub fn Ticket.dose(self, grams: Grams) -> F64 { F64(grams.units) / F64(@paint.units) }
+
+// Adds up the grams of each colorant.
+pub fn by_colorant(additions: [Addition]) -> Map<Text, Grams> {
+  var totals = Map<Text, Grams>()
+  for addition in additions { totals.get_or_insert(addition.colorant, 0) += addition.grams }
+  totals
+}
+
 fn Run.time_between(self, from: Moment, to: Moment) -> Duration {
   max(min(@stop else to, to) - max(@start, from), 0s)
 }

@@ -35,6 +35,14 @@ fn round_of(
   Round { additions: batch.additions[first..next], sample, start, end, stirred, stirring_owed }
 }
 
+// The mixer ran for the required time between the latest addition, or else the loading, and the
+// draw.
+spec fn is_stirred_in(batch: Batch, round: Round) -> Bool {
+  sample = round.sample else return false
+  since = batch.additions.last_where(addition => addition.at < sample.drawn)?.at else batch.loaded
+  batch.stirring_between(since, sample.drawn) >= batch.ticket.required_stirring
+}
+
 pub fn split(batch: Batch) -> List<Round> {
   // Each addition is in exactly one round.
   claim result.flat_map(round => round.additions) == batch.additions
@@ -50,9 +58,17 @@ pub fn split(batch: Batch) -> List<Round> {
     }
   }
 
+  // A reading is only trusted after the required stirring since the latest addition.
+  claim every round in result {
+    if round.trusted_color() is not none { is_stirred_in(batch, round) }
+  }
+
   additions = batch.additions
   var rounds = List<Round>(), next = 0, start = batch.loaded
-  for sample in batch.samples {
+  for done, sample in batch.samples {
+    invariant rounds.size == done and 0 <= next <= additions.size
+    invariant rounds.flat_map(round => round.additions) == additions[..next]
+
     first = next
     while next < additions.size and additions[next].at < sample.drawn { next += 1 }
     rounds.push(round_of(batch, first, next, sample, start, sample.drawn))
