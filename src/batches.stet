@@ -40,6 +40,12 @@ pub data Batch {
 // Returns the grams of colorant for each kilogram of paint.
 pub fn Ticket.dose(self, grams: Grams) -> F64 { F64(grams.units) / F64(@paint.units) }
 
+// Returns how a color differs from the target.
+pub fn Ticket.miss(self, color: Color) -> Color { color.minus(@target) }
+
+// The margin lets 51.1 be within 1 of 50.1, as it isn't in floating point.
+pub fn Ticket.allows(self, miss: Color) -> Bool { miss.length() <= @tolerance + 1.0e-9 }
+
 // Adds up the grams of each colorant.
 pub fn by_colorant(additions: [Addition]) -> Map<Text, Grams> {
   var totals = Map<Text, Grams>()

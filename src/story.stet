@@ -1,0 +1,73 @@
+// Tells one batch's story, round by round.
+import printf
+import ./batches { Batch, Sample }
+import ./rounds { Round }
+import ./wording { color_text, date_text, duration_text, grams_text, number_text, time_text }
+
+pub fn tell(batch: Batch) -> Text {
+  history = rounds.split(batch)
+  var lines = opening(batch)
+  for i, round in history {
+    lines.push("  Round {i + 1}")
+    previous = if i > 0 { history[i - 1].sample } else { none }
+    for line in events(batch, round, previous) { lines.push("    {line}") }
+  }
+
+  lines.push("  {ending(batch, history)}")
+  lines.map(line => "{printf.replace_control_chars(line)}\n").join("")
+}
+
+fn opening(batch: Batch) -> List<Text> {
+  ticket = batch.ticket
+  paint = ticket.paint.text().without_trailing_zeros()
+  loaded = "{date_text(batch, batch.loaded)} {time_text(batch, batch.loaded)}"
+  stirring = duration_text(ticket.required_stirring)
+  [
+    "Batch {batch.name}: {paint} kg in mixer {ticket.mixer}, loaded {loaded}",
+    "  Target {color_text(ticket.target)} within ΔE {ticket.tolerance}, after {stirring} of stirring",
+  ]
+}
+
+fn events(batch: Batch, round: Round, previous: Sample?) -> List<Text> {
+  var lines = List<Text>()
+  for addition in round.additions {
+    var line =
+      "{time_text(batch, addition.at)}  added {grams_text(addition.grams)} of {addition.colorant}"
+    if previous is some(waiting) and addition.at < waiting.measured {
+      line.add(" (not in the {time_text(batch, waiting.drawn)} sample, which was still in the lab)")
+    }
+
+    lines.push(line)
+  }
+
+  sample = round.sample else {
+    lines.push("never sampled")
+    return lines
+  }
+
+  lines.push(sample_line(batch, sample))
+  if round.is_premature() {
+    required = duration_text(batch.ticket.required_stirring)
+    lines.push("PREMATURE: stirred for {duration_text(round.stirred)} of the required {required}")
+  }
+
+  lines
+}
+
+fn sample_line(batch: Batch, sample: Sample) -> Text {
+  distance = number_text(batch.ticket.miss(sample.color).length())
+  mean = if sample.readings > 1 { ", mean of {sample.readings} readings" } else { "" }
+  reading = "{color_text(sample.color)}, ΔE {distance}{mean}"
+  "{time_text(batch, sample.drawn)}  sampled {reading}, measured {time_text(batch, sample.measured)}"
+}
+
+fn ending(batch: Batch, history: [Round]) -> Text {
+  shade = match history.last()?.trusted_color() {
+    none => "with no trusted reading of its final color"
+    some(color) if batch.ticket.allows(batch.ticket.miss(color)) => "within tolerance"
+    some(_) => "out of tolerance"
+  }
+
+  unloaded = batch.unloaded else return "Still in the mixer, {shade}"
+  "Unloaded {time_text(batch, unloaded)} after {duration_text(unloaded - batch.loaded)}, {shade}"
+}

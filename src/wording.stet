@@ -1,0 +1,44 @@
+// How the report writes its numbers and times.
+import time
+import ./batches { Batch, Grams }
+import ./color { Color }
+
+pub fn grams_text(grams: Grams) -> Text { "{grams.text().without_trailing_zeros()} g" }
+
+pub fn number_text(number: F64, places: Int = 2) -> Text {
+  text = number.to_fixed(places)
+  if text.trim_chars(ascii_set("-0.")).is_empty() { text.trim_prefix("-") } else { text }
+}
+
+pub fn color_text(color: Color) -> Text {
+  "({number_text(color.l)}, {number_text(color.a)}, {number_text(color.b)})"
+}
+
+pub fn duration_text(duration: Duration) -> Text {
+  seconds = duration.seconds()
+  var parts = List<Text>()
+  if seconds >= 3600 { parts.push("{seconds / 3600} h") }
+  if seconds / 60 % 60 > 0 or seconds == 0 { parts.push("{seconds / 60 % 60} min") }
+  if seconds % 60 > 0 { parts.push("{seconds % 60} s") }
+  parts.join(" ")
+}
+
+// A batch's times are all shown with the offset from UTC that it was loaded at.
+fn local_text(batch: Batch, at: Moment) -> Text {
+  time.Timestamp.of(at).format_with_offset(batch.utc_offset)
+}
+
+pub fn date_text(batch: Batch, at: Moment) -> Text { local_text(batch, at).first_bytes(10) }
+
+// Gives the date too, unless it's the day that the batch was loaded.
+pub fn time_text(batch: Batch, at: Moment) -> Text {
+  date = date_text(batch, at)
+  clock = local_text(batch, at).first_bytes(16).last_bytes(5)
+  if date == date_text(batch, batch.loaded) { clock } else { "{date} {clock}" }
+}
+
+expect [0s, 59s, 15m, 1h, 26h + 61s].map(each => duration_text(each))
+  == ["0 min", "59 s", "15 min", "1 h", "26 h 1 min 1 s"]
+
+expect [-0.001, -0.01, 10.0].map(each => number_text(each)) == ["0.00", "-0.01", "10.00"]
+expect grams_text(1200) == "1200 g" and grams_text(0.25) == "0.25 g"
