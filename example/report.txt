@@ -42,6 +42,7 @@ Batch A-103: 500 kg in mixer M1, loaded 2027-01-04 09:15
   Round 2
     10:10  added 450 g of black
     10:30  sampled (64.76, -1.13, -3.66), ΔE 5.24, measured 11:00
+    OVERSHOOT: about 329 g of the 450 g of black was too much
   Round 3
     11:05  added 2000 g of white
     11:25  sampled (67.93, -1.07, -3.51), ΔE 2.07, measured 11:48
@@ -59,6 +60,7 @@ Batch A-104: 800 kg in mixer M2, loaded 2027-01-04 10:00
     11:00  added 500 g of blue
     11:20  sampled (81.10, -2.74, -7.31), ΔE 2.15, measured 11:42
     PREMATURE: stirred for 4 min of the required 15 min
+    well stirred, it would have read about ΔE 0.3
   Round 3
     11:45  added 100 g of blue
     12:45  sampled (79.98, -3.57, -9.49), ΔE 0.50, measured 13:20

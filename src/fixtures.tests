@@ -1,6 +1,8 @@
 // Short ways to write a batch in a test. Times are minutes since it was loaded.
 import ./batches { Addition, Batch, Grams, Run, Sample, Ticket }
 import ./color { Color }
+import ./effects { Effect, Effects }
+import ./fit { Estimate }
 
 pub fn minute(n: Int) -> Moment { Moment.epoch() + 1m * n }
 
@@ -33,4 +35,21 @@ pub fn batch_of(additions: [Addition], samples: [Sample]) -> Batch {
     additions,
     samples,
   }
+}
+
+// In the 100 kg of `batch_of`, 100 g of one of these colorants changes the color by this much.
+pub fn palette() -> Effects {
+  known: List<(Text, Color)> = [
+    ("black", lab(-1.0, 0.0, 0.0)),
+    ("white", lab(1.0, 0.0, 0.0)),
+    ("red", lab(0.0, 1.0, 0.0)),
+    ("yellow", lab(0.0, 0.0, 1.0)),
+    ("navy", lab(-0.8, 0.0, -0.6)),
+  ]
+
+  colorants = Map.of(known, ((name, value)) => {
+    (name, Effect { knowledge: :known(Estimate { value, error: none }), lessons: 1 })
+  })
+
+  Effects { colorants, scatter: none }
 }

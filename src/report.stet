@@ -7,7 +7,7 @@ import ./wording { number_text }
 
 pub fn write(batches: [Batch], learned: Effects) -> Text {
   var sections: List<Text> = [effects_section(learned)]
-  for batch in batches { sections.push(story.tell(batch)) }
+  for batch in batches { sections.push(story.tell(batch, learned)) }
   sections.join("\n")
 }
 

@@ -1,16 +1,21 @@
 // Tells one batch's story, round by round.
 import printf
-import ./batches { Batch, Sample }
+import ./batches { Batch, Sample, by_colorant }
+import ./effects { Effects }
+import ./overshoots { Overshoot }
 import ./rounds { Round }
+import ./verdicts { Verdict }
 import ./wording { color_text, date_text, duration_text, grams_text, number_text, time_text }
 
-pub fn tell(batch: Batch) -> Text {
+pub fn tell(batch: Batch, learned: Effects) -> Text {
   history = rounds.split(batch)
+  judged = verdicts.judge(batch.ticket, history, learned)
   var lines = opening(batch)
   for i, round in history {
     lines.push("  Round {i + 1}")
     previous = if i > 0 { history[i - 1].sample } else { none }
     for line in events(batch, round, previous) { lines.push("    {line}") }
+    for line in findings(round, judged[i], learned) { lines.push("    {line}") }
   }
 
   lines.push("  {ending(batch, history)}")
@@ -59,6 +64,37 @@ fn sample_line(batch: Batch, sample: Sample) -> Text {
   mean = if sample.readings > 1 { ", mean of {sample.readings} readings" } else { "" }
   reading = "{color_text(sample.color)}, ΔE {distance}{mean}"
   "{time_text(batch, sample.drawn)}  sampled {reading}, measured {time_text(batch, sample.measured)}"
+}
+
+fn findings(round: Round, verdict: Verdict, learned: Effects) -> List<Text> {
+  var lines = List<Text>()
+  if round.trusted_color() is none {
+    if verdict.miss is some(miss) {
+      lines.push("well stirred, it would have read about ΔE {number_text(miss.length(), 1)}")
+    } else if not round.additions.is_empty() {
+      lines.push("not checked for overshoots, as its well-stirred color can't be estimated")
+    }
+  }
+
+  for overshoot in verdict.overshoots { lines.push(overshoot_line(overshoot)) }
+  unknown = by_colorant(round.additions).keys().filter(colorant => learned.of(colorant) is none)
+  if not unknown.is_empty() {
+    lines.push("not judged, for lack of a known effect: {unknown.join(", ")}")
+  }
+
+  lines
+}
+
+fn overshoot_line(overshoot: Overshoot) -> Text {
+  push = overshoot.push
+  excess = overshoot.share * F64(push.grams.units) / 1000.0
+  amount = if overshoot.share > 0.99 {
+    "all"
+  } else {
+    "about {number_text(excess, if excess < 10.0 { 2 } else { 0 })} g"
+  }
+
+  "OVERSHOOT: {amount} of the {grams_text(push.grams)} of {push.colorant} was too much"
 }
 
 fn ending(batch: Batch, history: [Round]) -> Text {

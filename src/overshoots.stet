@@ -1,0 +1,74 @@
+// Works out how much of a round's colorant was too much.
+import ./batches { Addition, Grams, Ticket, by_colorant }
+import ./color { Color, no_change }
+import ./effects { Effects }
+
+// All of one colorant in one round, and the change in color that it's expected to make.
+pub data Push { colorant: Text, grams: Grams, change: Color }
+
+// `share` is the part of the push, from 0 to 1, that was too much.
+pub data Overshoot { push: Push, share: F64 }
+
+// The search stops at gains below this share of the tolerance. Otherwise it would leave out large
+// amounts of two opposite colorants to mend a trace of noise.
+const least_gain = 0.01
+
+// Colorants whose effects are unknown are left out.
+pub fn pushes_of(ticket: Ticket, additions: [Addition], learned: Effects) -> List<Push> {
+  by_colorant(additions).filter_map((colorant, grams) => {
+    learned.of(colorant)
+      .map(effect => Push { colorant, grams, change: effect.times(ticket.dose(grams)) })
+  })
+}
+
+pub fn total_change(pushes: [Push]) -> Color {
+  var total = no_change
+  for push in pushes { total = total.plus(push.change) }
+  total
+}
+
+pub fn total_excess(overshoots: [Overshoot]) -> Color {
+  var total = no_change
+  for each in overshoots { total = total.plus(each.push.change.times(each.share)) }
+  total
+}
+
+// Returns the pushes that took the color past the target, given the miss that they left. Their
+// excess has to be more than the tolerance, or be all that kept the batch from passing.
+pub fn find(ticket: Ticket, pushes: [Push], miss: Color) -> List<Overshoot> {
+  if ticket.allows(miss) { return [] }
+  var found = List<Overshoot>()
+  for i, share in shares_to_leave_out(ticket, pushes, miss) {
+    if share * pushes[i].change.length() > ticket.tolerance / 2.0 {
+      found.push(Overshoot { push: pushes[i], share })
+    }
+  }
+
+  excess = total_excess(found)
+  if not ticket.allows(excess) or ticket.allows(miss.minus(excess)) { found } else { [] }
+}
+
+// Keeps adjusting whichever share brings the color closest, so that the blame falls on few
+// colorants.
+fn shares_to_leave_out(ticket: Ticket, pushes: [Push], miss: Color) -> List<F64> {
+  var shares = List.filled(pushes.size, 0.0), left = miss
+  loop {
+    trials = List.filled_by(pushes.size, i => {
+      change = pushes[i].change
+      share = (shares[i] + left.dot(change) / change.dot(change)).clamp(0.0, 1.0)
+      (share, left.minus(change.times(share - shares[i])))
+    })
+
+    best = trials.find_min_by(((_, after)) => after.length()) else return shares
+    (share, after) = trials[best]
+    gain = left.length() - after.length()
+
+    // The second limit ends the search when the miss dwarfs the tolerance.
+    if not (gain > least_gain * ticket.tolerance and gain > 1.0e-4 * miss.length()) {
+      return shares
+    }
+
+    shares[best] = share
+    left = after
+  }
+}
