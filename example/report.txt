@@ -46,9 +46,11 @@ Batch A-103: 500 kg in mixer M1, loaded 2027-01-04 09:15
   Round 3
     11:05  added 2000 g of white
     11:25  sampled (67.93, -1.07, -3.51), ΔE 2.07, measured 11:48
+    UNDO: the 2000 g of white only worked against round 2's overshoot
   Round 4
     11:50  added 1500 g of white
     12:08  sampled (70.36, -1.02, -3.44), ΔE 0.37, measured 12:28
+    UNDO: the 1500 g of white only worked against round 2's overshoot
   Unloaded 12:35 after 3 h 20 min, within tolerance
 
 Batch A-104: 800 kg in mixer M2, loaded 2027-01-04 10:00

@@ -76,6 +76,13 @@ fn findings(round: Round, verdict: Verdict, learned: Effects) -> List<Text> {
     }
   }
 
+  if verdict.repair is some(repair) {
+    for push in repair.undoing {
+      added = "the {grams_text(push.grams)} of {push.colorant}"
+      lines.push("UNDO: {added} only worked against round {repair.overshoot_round + 1}'s overshoot")
+    }
+  }
+
   for overshoot in verdict.overshoots { lines.push(overshoot_line(overshoot)) }
   unknown = by_colorant(round.additions).keys().filter(colorant => learned.of(colorant) is none)
   if not unknown.is_empty() {

@@ -1,26 +1,64 @@
 // Judges each round of a batch by the colorants' effects.
-import ./batches { Ticket }
+import ./batches { Ticket, by_colorant }
 import ./color { Color }
+import ./detours { Detour }
 import ./effects { Effects }
-import ./overshoots { Overshoot, pushes_of, total_change }
+import ./overshoots { Overshoot, Push, pushes_of, total_change }
 import ./rounds { Round }
 
+// The colorants of a round that only undid the overshoot of the round at `overshoot_round`.
+// `is_whole_round` says that without that overshoot, nothing would have been added in this one.
+pub data Repair { overshoot_round: Int, undoing: List<Push>, is_whole_round: Bool }
+
 // `miss` is how far from the target the round left the paint, once well stirred, if that's known.
-pub data Verdict { miss: Color?, overshoots: List<Overshoot> = [] }
+pub data Verdict { miss: Color?, overshoots: List<Overshoot>, repair: Repair? }
 
 pub fn judge(ticket: Ticket, history: [Round], learned: Effects) -> List<Verdict> {
+  // A repair always points to an earlier round that is marked as an overshoot.
+  claim every i, verdict in result {
+    if verdict.repair is some(repair) {
+      0 <= repair.overshoot_round < i and not result[repair.overshoot_round].overshoots.is_empty()
+    }
+  }
+
   var verdicts = List<Verdict>()
+  var detour: Detour? = none
   for i, miss in settled_misses(ticket, history, learned) {
-    var verdict = Verdict { miss }
-    if miss is some(after) {
-      pushes = pushes_of(ticket, history[i].additions, learned)
-      verdict.overshoots = overshoots.find(ticket, pushes, after)
+    invariant verdicts.size == i
+    invariant if detour is some(open) {
+      0 <= open.round < i and not verdicts[open.round].overshoots.is_empty()
     }
 
-    verdicts.push(verdict)
+    round = history[i]
+    pushes = pushes_of(ticket, round.additions, learned)
+    repair = if detour is some(open) { repair_in(ticket, round, pushes, open) } else { none }
+    var found = List<Overshoot>()
+    if miss is some(after) {
+      if edit detour is some(open) {
+        found = open.advance(ticket, i, pushes, not round.additions.is_empty(), after)
+        if open.is_over(ticket) { detour = none }
+      } else {
+        found = overshoots.find(ticket, pushes, after)
+      }
+
+      if detour is none and not found.is_empty() { detour = Detour.begin(i, after, found) }
+    } else {
+      detour = none  // The color is unknown from here, so nothing later is blamed on the overshoot.
+    }
+
+    verdicts.push(Verdict { miss, overshoots: found, repair })
   }
 
   verdicts
+}
+
+fn repair_in(ticket: Ticket, round: Round, pushes: [Push], detour: Detour) -> Repair? {
+  if round.additions.is_empty() { return none }
+  undoing = pushes.filter(push => detour.is_only_undone_by(ticket, push))
+  is_whole_round =
+    detour.would_have_passed(ticket) or undoing.size == by_colorant(round.additions).size
+  if undoing.is_empty() and not is_whole_round { return none }
+  Repair { overshoot_round: detour.round, undoing, is_whole_round }
 }
 
 // A round with no trusted reading gets an estimate from the round before it, or else the one after.

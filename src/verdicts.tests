@@ -11,7 +11,13 @@ fn marks(additions: [Addition], samples: [Sample]) -> List<Text> {
   judged(additions, samples).map(verdict => {
     over =
       verdict.overshoots.map(each => "{each.push.colorant} {(each.share * 100.0).round()}% over")
-    over.join(", ")
+    var undone = List<Text>()
+    if verdict.repair is some(repair) {
+      undone = repair.undoing.map(push => "{push.colorant} undoes {repair.overshoot_round}")
+      if repair.is_whole_round { undone.push("repair") }
+    }
+
+    (undone + over).join(", ")
   })
 }
 
@@ -54,4 +60,68 @@ test "a premature reading is replaced by an estimate, from either side" (wild: i
   expect judged(additions, samples)[1].miss == lab(0.0, 0.0, 0.0)
   expect judged(additions, samples[1..])[0].miss == lab(0.0, 0.0, 0.0)
   expect judged(additions, samples[1..2]).all(verdict => verdict.miss is none)
+}
+
+test "additions that take an overshoot back only undo it, however many rounds they take" {
+  additions = [add(1, "black", 900), add(21, "white", 200), add(41, "white", 200)]
+  samples = [draw(20, lab(46.0, 0.0, 0.0)), draw(40, lab(48.0, 0.0, 0.0)), draw(60)]
+  expect marks(additions, samples)
+    == ["black 44% over", "white undoes 0, repair", "white undoes 0, repair"]
+}
+
+test "an undo that goes too far is an overshoot of its own" {
+  additions = [add(1, "black", 600), add(21, "white", 500), add(41, "black", 200)]
+  samples = [draw(20, lab(47.0, 0.0, 0.0)), draw(40, lab(52.0, 0.0, 0.0)), draw(60)]
+  expect marks(additions, samples)
+    == ["black 50% over", "white undoes 0, repair, white 40% over", "black undoes 1, repair"]
+}
+
+test "an addition that was needed anyway isn't an undo" {
+  too_dark = draw(20, lab(47.0, -4.0, 0.0))
+  expect marks(
+    [add(1, "black", 600), add(21, "white", 300), add(22, "red", 400)],
+    [too_dark, draw(40)],
+  ) == ["black 50% over", "white undoes 0"]
+
+  additions = [add(1, "black", 600), add(21, "red", 400), add(41, "white", 300)]
+  expect marks(additions, [too_dark, draw(40, lab(47.0, 0.0, 0.0)), draw(60)])
+    == ["black 50% over", "", "white undoes 0, repair"]
+}
+
+test "white isn't an undo if the batch needed it with any amount of navy" {
+  additions = [add(1, "navy", 1000), add(21, "white", 400)]
+  expect marks(additions, [draw(20, lab(46.0, 0.0, 0.0)), draw(40)]) == ["navy 32% over", ""]
+}
+
+test "lightening a base that came in dark undoes nothing" {
+  additions = [add(1, "red", 300), add(21, "white", 400)]
+  expect marks(additions, [draw(20, lab(46.0, 0.0, 0.0)), draw(40)]) == ["", ""]
+}
+
+test "an overshoot can take two colorants to undo" {
+  additions = [add(1, "navy", 1000), add(21, "white", 400), add(41, "yellow", 300)]
+  samples = [draw(20, lab(46.0, 0.0, -3.0)), draw(40, lab(50.0, 0.0, -3.0)), draw(60)]
+  expect marks(additions, samples)
+    == ["navy 50% over", "white undoes 0, repair", "yellow undoes 0, repair"]
+}
+
+test "an earlier round's excess isn't blamed on a later colorant" {
+  black = add(1, "black", 1000)
+  fair = [draw(20, lab(46.0, 0.0, 1.8)), draw(40, lab(44.8, 0.0, 0.9))]
+  expect marks([black, add(21, "navy", 150)], fair) == ["black 40% over", ""]
+
+  // Even without the excess black, 72 g of navy would have been best here.
+  heavy = [draw(20, lab(46.6, 0.0, 1.2)), draw(40, lab(45.0, 0.0, 0.0))]
+  expect marks([black, add(21, "navy", 200)], heavy) == ["black 34% over", "navy 64% over"]
+}
+
+test "once an overshoot is mended, later additions don't undo it" {
+  additions = [add(1, "black", 600), add(21, "white", 300), add(61, "white", 200)]
+  samples = [draw(20, lab(47.0, 0.0, 0.0)), draw(40), draw(60, lab(48.0, 0.0, 0.0)), draw(80)]
+  expect marks(additions, samples) == ["black 50% over", "white undoes 0, repair", "", ""]
+}
+
+test "an undo that was never sampled is still an undo" {
+  expect marks([add(1, "black", 600), add(21, "white", 300)], [draw(20, lab(47.0, 0.0, 0.0))])
+    == ["black 50% over", "white undoes 0, repair"]
 }

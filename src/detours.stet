@@ -1,0 +1,82 @@
+// Follows a batch from an overshoot until it's mended, beside the batch that it would have been
+// without the excess and without the additions that only undid it.
+import ./batches { Ticket }
+import ./color { Color, no_change }
+import ./overshoots { Overshoot, Push, total_change, total_excess }
+
+// `miss` is the real batch's, and `miss_without` is the other batch's. `round` is the position of
+// the latest round that overshot.
+pub data Detour { round: Int, miss: Color, miss_without: Color }
+
+// A colorant helps if some amount of it would bring a color closer by this share of the tolerance.
+const least_help = 0.1
+
+pub fn Detour.begin(round: Int, miss: Color, found: [Overshoot]) -> Detour {
+  Detour { round, miss, miss_without: miss.minus(total_excess(found)) }
+}
+
+fn Detour.excess(self) -> Color { @miss.minus(@miss_without) }
+
+// Says whether the batch would be finished by now, had it not overshot.
+pub fn Detour.would_have_passed(self, ticket: Ticket) -> Bool { ticket.allows(@miss_without) }
+
+fn helps(ticket: Ticket, push: Push, miss: Color) -> Bool {
+  amount = max(-miss.dot(push.change) / push.change.dot(push.change), 0.0)
+  miss.length() - miss.plus(push.change.times(amount)).length() >= least_help * ticket.tolerance
+}
+
+// A push only undoes the overshoot if it works against the excess, and the batch would have had no
+// use for it otherwise.
+pub fn Detour.is_only_undone_by(self, ticket: Ticket, push: Push) -> Bool {
+  is_wanted_anyway = not @would_have_passed(ticket) and helps(ticket, push, @miss_without)
+  helps(ticket, push, @excess()) and helps(ticket, push, @miss) and not is_wanted_anyway
+}
+
+// Follows both batches through a round that left the real one at `miss`, and returns the round's
+// own overshoots. What's left of the earlier excess isn't blamed on this round.
+pub fn Detour.advance(
+  edit self,
+  ticket: Ticket,
+  round: Int,
+  pushes: [Push],
+  is_tinted: Bool,
+  miss: Color,
+) -> List<Overshoot> {
+  claim @round == if result.is_empty() { old @round } else { round }
+
+  earlier_excess = @excess()
+  undoing = pushes.filter(push => @is_only_undone_by(ticket, push))
+  is_skipped = is_tinted and @would_have_passed(ticket)
+  shared_change = if is_skipped {
+    no_change
+  } else {
+    miss.minus(@miss).minus(total_change(undoing))
+  }
+
+  @miss_without = @miss_without.plus(shared_change)
+  @miss = miss
+  if ticket.allows(miss) { return [] }
+
+  inherited = part_along(@excess(), earlier_excess)
+  var found = overshoots.find(ticket, pushes, miss.minus(inherited))
+  found.retain(each => each.push.change.dot(miss) > 0.0)
+  if not is_skipped {
+    shared = found.filter(each => not undoing.any(push => push.colorant == each.push.colorant))
+    @miss_without = @miss_without.minus(total_excess(shared))
+  }
+
+  if not found.is_empty() { @round = round }
+  found
+}
+
+// Returns as much of `whole` as `color` has in it, from none to all.
+fn part_along(color: Color, whole: Color) -> Color {
+  if whole.dot(whole) == 0.0 { return no_change }
+  whole.times((color.dot(whole) / whole.dot(whole)).clamp(0.0, 1.0))
+}
+
+// A detour is over when the batch passes, or when what's still wrong with it isn't the excess.
+pub fn Detour.is_over(self, ticket: Ticket) -> Bool {
+  if ticket.allows(@miss) { return true }
+  not @would_have_passed(ticket) and part_along(@miss, @excess()).length() <= ticket.tolerance / 2.0
+}
