@@ -47,10 +47,12 @@ Batch A-103: 500 kg in mixer M1, loaded 2027-01-04 09:15
     11:05  added 2000 g of white
     11:25  sampled (67.93, -1.07, -3.51), ΔE 2.07, measured 11:48
     UNDO: the 2000 g of white only worked against round 2's overshoot
+    AVOIDABLE: 0.92 h lost mending an overshoot
   Round 4
     11:50  added 1500 g of white
     12:08  sampled (70.36, -1.02, -3.44), ΔE 0.37, measured 12:28
     UNDO: the 1500 g of white only worked against round 2's overshoot
+    AVOIDABLE: 0.72 h lost mending an overshoot
   Unloaded 12:35 after 3 h 20 min, within tolerance
 
 Batch A-104: 800 kg in mixer M2, loaded 2027-01-04 10:00
@@ -66,4 +68,15 @@ Batch A-104: 800 kg in mixer M2, loaded 2027-01-04 10:00
   Round 3
     11:45  added 100 g of blue
     12:45  sampled (79.98, -3.57, -9.49), ΔE 0.50, measured 13:20
+    AVOIDABLE: 1.23 h lost following up a premature sample
   Unloaded 13:30 after 3 h 30 min, within tolerance
+
+Summary
+batch  colorant  rounds  premature  overshot  undoing  avoidable  hours lost
+A-101    1800 g       3          0         0        0          0        0.00
+A-102    4050 g       3          0         0        0          0        0.00
+A-103    5250 g       4          0         1        2          2        1.63
+A-104    1800 g       3          1         0        0          1        1.23
+2.87 h lost to avoidable rounds
+  1.63 h mending an overshoot
+  1.23 h following up a premature sample

@@ -35,7 +35,9 @@ pub data Batch {
   where every i in 0..additions.size {
     every j in 0..i { additions[j].at <= additions[i].at }
   },
-    every i in 1..samples.size { samples[i - 1].drawn < samples[i].drawn }
+    every i in 1..samples.size { samples[i - 1].drawn < samples[i].drawn },
+    every addition in additions { loaded <= addition.at <= (unloaded else addition.at) },
+    every sample in samples { loaded <= sample.drawn <= (unloaded else sample.drawn) }
 
 // Returns the grams of colorant for each kilogram of paint.
 pub fn Ticket.dose(self, grams: Grams) -> F64 { F64(grams.units) / F64(@paint.units) }

@@ -1,13 +1,17 @@
-// Puts the report together: the colorants' effects, and then each batch's story.
+// Puts the report together: the colorants' effects, each batch's story, and the totals.
 import unicode
 import ./batches { Batch }
 import ./effects { Effect, Effects }
+import ./losses { Cause }
+import ./review { Review }
 import ./story
-import ./wording { number_text }
+import ./wording { grams_text, hours_text, number_text }
 
 pub fn write(batches: [Batch], learned: Effects) -> Text {
   var sections: List<Text> = [effects_section(learned)]
-  for batch in batches { sections.push(story.tell(batch, learned)) }
+  reviews = batches.map(batch => Review(batch, learned))
+  for review in reviews { sections.push(story.tell(review, learned)) }
+  if not reviews.is_empty() { sections.push(summary_section(reviews)) }
   sections.join("\n")
 }
 
@@ -42,3 +46,46 @@ fn effect_cells(effect: Effect) -> List<Text> {
 }
 
 fn unknown_cells(reason: Str) -> List<Text> { ["?", "?", "?", reason] }
+
+fn summary_section(reviews: [Review]) -> Text {
+  var rows: List<List<Text>> = [
+    ["batch", "colorant", "rounds", "premature", "overshot", "undoing", "avoidable", "hours lost"],
+  ]
+
+  for review in reviews { rows.push(summary_row(review)) }
+
+  var text = "Summary\n"
+  text.add(unicode.format_table(rows, [
+    :left,
+    :right,
+    :right,
+    :right,
+    :right,
+    :right,
+    :right,
+    :right,
+  ]))
+  text.add("{hours_text(reviews.sum(review => review.time_lost()))} h lost to avoidable rounds\n")
+  for cause in Cause.all {
+    lost = reviews.sum(review => review.time_lost_to(cause))
+    if lost > 0s { text.add("  {hours_text(lost)} h {cause.label}\n") }
+  }
+
+  text
+}
+
+fn summary_row(review: Review) -> List<Text> {
+  counts = [
+    review.rounds.size,
+    review.rounds.count(round => round.is_premature()),
+    review.verdicts.count(verdict => not verdict.overshoots.is_empty()),
+    review.verdicts.count(verdict => verdict.repair is some(repair) and repair.undoing.size > 0),
+    review.losses.count(loss => loss is not none),
+  ]
+
+  grams = review.rounds.sum(round => round.additions.sum(addition => addition.grams))
+  var row: List<Text> = [review.batch.name, grams_text(grams)]
+  for count in counts { row.push("{count}") }
+  row.push(hours_text(review.time_lost()))
+  row
+}

@@ -63,11 +63,20 @@ pub fn split(batch: Batch) -> List<Round> {
     if round.trusted_color() is not none { is_stirred_in(batch, round) }
   }
 
+  // The rounds don't overlap, and they lie within the batch's time in the mixer.
+  claim every i in 1..result.size { result[i - 1].end <= result[i].start }
+  claim every round in result {
+    batch.loaded <= round.start <= round.end <= (batch.unloaded else round.end)
+  }
+
   additions = batch.additions
   var rounds = List<Round>(), next = 0, start = batch.loaded
   for done, sample in batch.samples {
     invariant rounds.size == done and 0 <= next <= additions.size
     invariant rounds.flat_map(round => round.additions) == additions[..next]
+    invariant start == if done == 0 { batch.loaded } else { batch.samples[done - 1].drawn }
+    invariant every round in rounds { batch.loaded <= round.start <= round.end <= start }
+    invariant if done > 0 and next < additions.size { start <= additions[next].at }
 
     first = next
     while next < additions.size and additions[next].at < sample.drawn { next += 1 }

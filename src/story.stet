@@ -3,19 +3,25 @@ import printf
 import ./batches { Batch, Sample, by_colorant }
 import ./effects { Effects }
 import ./overshoots { Overshoot }
+import ./review { Review }
 import ./rounds { Round }
 import ./verdicts { Verdict }
-import ./wording { color_text, date_text, duration_text, grams_text, number_text, time_text }
+import ./wording {
+  color_text, date_text, duration_text, grams_text, hours_text, number_text, time_text,
+}
 
-pub fn tell(batch: Batch, learned: Effects) -> Text {
-  history = rounds.split(batch)
-  judged = verdicts.judge(batch.ticket, history, learned)
+pub fn tell(review: Review, learned: Effects) -> Text {
+  batch = review.batch
+  history = review.rounds
   var lines = opening(batch)
   for i, round in history {
     lines.push("  Round {i + 1}")
     previous = if i > 0 { history[i - 1].sample } else { none }
     for line in events(batch, round, previous) { lines.push("    {line}") }
-    for line in findings(round, judged[i], learned) { lines.push("    {line}") }
+    for line in findings(round, review.verdicts[i], learned) { lines.push("    {line}") }
+    if review.losses[i] is some(loss) {
+      lines.push("    AVOIDABLE: {hours_text(loss.time)} h lost {loss.cause.label}")
+    }
   }
 
   lines.push("  {ending(batch, history)}")

@@ -1,6 +1,6 @@
 import ./fixtures { add, batch_of, draw, lab, minute, palette }
 
-fn told(batch: Batch) -> Text { tell(batch, palette()) }
+fn told(batch: Batch) -> Text { tell(Review(batch, palette()), palette()) }
 
 test "a story has each addition and sample, in the batch's own time zone" {
   additions = [add(5, "red", 120), add(22, "blue", 8), add(70, "red\u{1b}", 1)]

@@ -14,6 +14,8 @@ pub fn color_text(color: Color) -> Text {
   "({number_text(color.l)}, {number_text(color.a)}, {number_text(color.b)})"
 }
 
+pub fn hours_text(duration: Duration) -> Text { number_text(duration.float_seconds() / 3600.0) }
+
 pub fn duration_text(duration: Duration) -> Text {
   seconds = duration.seconds()
   var parts = List<Text>()
