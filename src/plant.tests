@@ -1,0 +1,219 @@
+// Runs a made-up paint plant a minute at a time, and checks what the program makes of its logs
+// against what really happened. The plant calls none of the program's code.
+import random
+import time
+import ./effects
+import ./logs
+import ./report
+import ./review { Review }
+
+const names: [Str; 5] = ["black", "white", "red", "yellow", "blue"]
+
+const true_effects = [
+  [-8.0, -0.1, -0.3],
+  [0.8, 0.0, 0.05],
+  [-2.0, 5.0, 1.5],
+  [-0.4, 0.3, 4.0],
+  [-2.0, -1.5, -4.0],
+]
+
+const base = [90.0, 0.0, 1.0]
+
+// What one sample really held: the milligrams that no earlier sample had, and the minutes of
+// stirring.
+data Truth { milligrams: Int, stirred: Int, is_premature: Bool }
+
+data Plant {
+  rng: random.Rng,
+  lab_rng: random.Rng,  // chooses the laboratory's delays, and what premature samples read
+  mixer: List<Text> = [],
+  dispenser: List<Text> = [],
+  lab: List<Text> = [],
+  samples: List<List<Truth>> = [],
+  milligrams: List<Int> = [],
+}
+
+fn stamp(minute: Int) -> Text { time.format(Moment.epoch() + 1m * minute) }
+
+fn Plant.new(seed: u64, lab_seed: u64) -> Plant {
+  Plant { rng: random.new(seed), lab_rng: random.new(lab_seed) }
+}
+
+fn Plant.load(edit self, batch: Int, kg: Int, required: Int, target: [F64; 3]) {
+  ticket = "M{batch},{kg},{required},{target[0]},{target[1]},{target[2]},1"
+  @mixer.push("{stamp(0)},B{batch.zero_pad(3)},load,{ticket}")
+}
+
+fn Plant.switch(edit self, batch: Int, minute: Int, event: Str) {
+  @mixer.push("{stamp(minute)},B{batch.zero_pad(3)},{event},,,,,,,")
+}
+
+fn Plant.dispense(edit self, batch: Int, minute: Int, colorant: Int, milligrams: Int) {
+  grams = "{milligrams / 1000}.{(milligrams % 1000).zero_pad(3)}"
+  @dispenser.push("{stamp(minute)},B{batch.zero_pad(3)},{names[colorant]},{grams}")
+}
+
+fn Plant.sample(edit self, batch: Int, minute: Int, color: [F64; 3]) {
+  times = "{stamp(minute)},{stamp(minute + @lab_rng.below(300))}"
+  @lab.push("{times},B{batch.zero_pad(3)},{color[0]},{color[1]},{color[2]}")
+}
+
+fn tinted(color: [F64; 3], colorant: Int, milligrams: Int, kg: Int) -> [F64; 3] {
+  var result = color
+  for axis in 0..3 {
+    result[axis] += true_effects[colorant][axis] * F64(milligrams) / F64(1000 * kg)
+  }
+
+  result
+}
+
+// A technician who samples, tints and switches the mixer at random, often in the same minute.
+fn Plant.run_chaotic_batch(edit self, batch: Int) {
+  (kg, required, minutes) = (@rng.between(100, 900), @rng.below(8), @rng.below(150))
+  @load(batch, kg, required, [85.0, 1.0, 1.0])
+  var color = base, is_running = false, stirred = 0, unsampled = 0, total = 0
+  var truths = List<Truth>()
+  for minute in 0..minutes {
+    if @rng.chance(0.12) {
+      is_premature = stirred < required
+      @sample(batch, minute, if is_premature { [@lab_rng.float() * 99.0, 0.0, 0.0] } else { color })
+      truths.push(Truth { milligrams: unsampled, stirred, is_premature })
+      unsampled = 0
+    }
+
+    while @rng.chance(0.08) {
+      (colorant, milligrams) = (@rng.below(5), @rng.between(1000, 300_000))
+      @dispense(batch, minute, colorant, milligrams)
+      color = tinted(color, colorant, milligrams, kg)
+      unsampled += milligrams
+      total += milligrams
+      stirred = 0
+    }
+
+    while @rng.chance(if is_running { 0.05 } else { 0.3 }) {
+      is_running = not is_running
+      @switch(batch, minute, if is_running { "start" } else { "stop" })
+    }
+
+    if is_running { stirred += 1 }
+  }
+
+  if @rng.chance(0.8) { @switch(batch, minutes, "unload") }
+  @samples.push(truths)
+  @milligrams.push(total)
+}
+
+fn chaotic_plant(seed: u64, lab_seed: u64 = 0) -> Plant {
+  var plant = Plant(seed, lab_seed)
+  for batch in 0..plant.rng.between(1, 4) { plant.run_chaotic_batch(batch) }
+  plant
+}
+
+fn Plant.read(self) -> (List<Review>, effects.Effects) {
+  batches = logs.read_batches(
+    "time,batch,event,mixer,kg,stir_minutes,target_l,target_a,target_b,tolerance\n"
+      + @mixer.join("\n"),
+    "time,batch,colorant,grams\n" + @dispenser.join("\n"),
+    "drawn,measured,batch,l,a,b\n" + @lab.join("\n"),
+  )
+
+  learned = effects.learn(batches)
+  (batches.map(batch => Review(batch, learned)), learned)
+}
+
+fn Plant.report(self) -> Text {
+  (reviews, learned) = @read()
+  report.write(reviews.map(review => review.batch), learned)
+}
+
+test "the rounds are what really happened, and every gram is in one" (seed: u64) {
+  plant = chaotic_plant(seed)
+  for batch, review in plant.read().0 {
+    found = review.rounds.map(round => Truth {
+      milligrams: round.additions.sum(addition => addition.grams.units),
+      stirred: round.stirred / 1m,
+      is_premature: round.is_premature(),
+    })
+
+    expect found.first_items(review.batch.samples.size) == plant.samples[batch]
+    expect found.sum(each => each.milligrams) == plant.milligrams[batch]
+    if review.batch.unloaded is some(end) { expect review.time_lost() <= end - review.batch.loaded }
+  }
+}
+
+test "every effect that's given is the true one, though premature samples read nonsense" (
+  seed: u64,
+) {
+  learned = chaotic_plant(seed).read().1
+  for colorant, name in names {
+    effect = learned.of(name) else continue
+    for axis, value in [effect.l, effect.a, effect.b] {
+      expect (value - true_effects[colorant][axis]).abs() < 1.0e-6
+    }
+  }
+}
+
+test "the laboratory's delays and premature readings change no conclusion" (seed: u64) {
+  (reviews, learned) = chaotic_plant(seed, 1).read()
+  (other_reviews, other_learned) = chaotic_plant(seed, 2).read()
+  expect learned == other_learned
+  expect reviews.map(each => each.verdicts) == other_reviews.map(each => each.verdicts)
+  expect reviews.map(each => each.losses) == other_reviews.map(each => each.losses)
+}
+
+test "the order of the rows changes nothing" (seed: u64) {
+  var plant = chaotic_plant(seed)
+  in_order = plant.report()
+  var rng = random.new(seed)
+  rng.shuffle(edit plant.mixer)
+  rng.shuffle(edit plant.dispenser)
+  rng.shuffle(edit plant.lab)
+  expect plant.report() == in_order
+}
+
+// Each round takes an hour. The first adds most of a recipe, and the next ones each complete one of
+// its colorants. A careless technician gives too much black, and then takes that back with white.
+fn Plant.run_recipe(edit self, batch: Int, is_careless: Bool) {
+  kg = @rng.between(100, 900)
+  hue = 2 + batch % 3
+  (black, tint) = (kg * @rng.between(600, 1500), kg * @rng.between(1500, 3000))
+  extra = if is_careless { kg * @rng.between(250, 600) } else { 0 }
+  var shots: List<List<(Int, Int)>> = [
+    [(0, black / 2), (hue, tint / 2)],
+    [(hue, tint - tint / 2)],
+    [(0, black - black / 2 + extra)],
+  ]
+
+  if is_careless { shots.push([(1, extra * 10)]) }
+  @load(batch, kg, 15, tinted(tinted(base, 0, black, kg), hue, tint, kg))
+  @switch(batch, 0, "start")
+  var color = base
+  for hour, round in shots {
+    for (colorant, milligrams) in round {
+      @dispense(batch, hour * 60 + 30, colorant, milligrams)
+      color = tinted(color, colorant, milligrams, kg)
+    }
+
+    var reading = copy color
+    for edit value in reading { value += (@rng.float() - 0.5) * 0.3 }
+    @sample(batch, hour * 60 + 60, reading)
+  }
+}
+
+test "despite noisy readings, just the careless batches overshoot, undo it and lose an hour" (
+  seed: u64,
+) {
+  var plant = Plant(seed, seed)
+  for batch in 0..12 { plant.run_recipe(batch, is_careless: batch % 2 == 1) }
+  for batch, review in plant.read().0 {
+    overshot =
+      review.verdicts.map(each => each.overshoots.map(over => over.push.colorant).join("+"))
+    undoing = review.verdicts.filter_map(each => each.repair).flat_map(repair => repair.undoing)
+    if batch % 2 == 1 {
+      expect overshot == ["", "", "black", ""]
+      expect undoing.map(push => push.colorant) == ["white"] and review.time_lost() == 1h
+    } else {
+      expect overshot == ["", "", ""] and undoing.is_empty() and review.time_lost() == 0s
+    }
+  }
+}
