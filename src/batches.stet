@@ -48,6 +48,11 @@ pub fn Ticket.miss(self, color: Color) -> Color { color.minus(@target) }
 // The margin lets 51.1 be within 1 of 50.1, as it isn't in floating point.
 pub fn Ticket.allows(self, miss: Color) -> Bool { miss.length() <= @tolerance + 1.0e-9 }
 
+// A difference of less than a tenth of the tolerance isn't worth a mention.
+pub fn Ticket.is_closer(self, miss: Color, other_miss: Color) -> Bool {
+  other_miss.length() - miss.length() >= @tolerance / 10.0
+}
+
 // Adds up the grams of each colorant.
 pub fn by_colorant(additions: [Addition]) -> Map<Text, Grams> {
   var totals = Map<Text, Grams>()

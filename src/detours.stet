@@ -8,9 +8,6 @@ import ./overshoots { Overshoot, Push, total_change, total_excess }
 // the latest round that overshot.
 pub data Detour { round: Int, miss: Color, miss_without: Color }
 
-// A colorant helps if some amount of it would bring a color closer by this share of the tolerance.
-const least_help = 0.1
-
 pub fn Detour.begin(round: Int, miss: Color, found: [Overshoot]) -> Detour {
   Detour { round, miss, miss_without: miss.minus(total_excess(found)) }
 }
@@ -20,9 +17,10 @@ fn Detour.excess(self) -> Color { @miss.minus(@miss_without) }
 // Says whether the batch would be finished by now, had it not overshot.
 pub fn Detour.would_have_passed(self, ticket: Ticket) -> Bool { ticket.allows(@miss_without) }
 
+// A colorant helps if some amount of it would bring the color closer to the target.
 fn helps(ticket: Ticket, push: Push, miss: Color) -> Bool {
   amount = max(-miss.dot(push.change) / push.change.dot(push.change), 0.0)
-  miss.length() - miss.plus(push.change.times(amount)).length() >= least_help * ticket.tolerance
+  ticket.is_closer(miss.plus(push.change.times(amount)), miss)
 }
 
 // A push only undoes the overshoot if it works against the excess, and the batch would have had no

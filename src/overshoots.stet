@@ -34,7 +34,7 @@ pub fn total_excess(overshoots: [Overshoot]) -> Color {
 }
 
 // Returns the pushes that took the color past the target, given the miss that they left. Their
-// excess has to be more than the tolerance, or be all that kept the batch from passing.
+// excess has to be more than the tolerance, or to have made the miss noticeably worse.
 pub fn find(ticket: Ticket, pushes: [Push], miss: Color) -> List<Overshoot> {
   if ticket.allows(miss) { return [] }
   var found = List<Overshoot>()
@@ -45,7 +45,7 @@ pub fn find(ticket: Ticket, pushes: [Push], miss: Color) -> List<Overshoot> {
   }
 
   excess = total_excess(found)
-  if not ticket.allows(excess) or ticket.allows(miss.minus(excess)) { found } else { [] }
+  if not ticket.allows(excess) or ticket.is_closer(miss.minus(excess), miss) { found } else { [] }
 }
 
 // Keeps adjusting whichever share brings the color closest, so that the blame falls on few

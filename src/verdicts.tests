@@ -38,6 +38,12 @@ test "a small excess counts if it's all that kept the batch from passing" {
   expect marks([add(1, "black", 400)], [draw(20, lab(49.2, -0.8, 0.0))]) == ["black 20% over"]
 }
 
+test "a small excess counts if it's much of the miss, though the batch would have failed anyway" {
+  additions = [add(1, "black", 300), add(21, "white", 90)]
+  samples = [draw(20, lab(49.1, -1.2, 0.0)), draw(40, lab(50.0, -1.2, 0.0))]
+  expect marks(additions, samples) == ["black 30% over", "white undoes 0, repair"]
+}
+
 test "of two colorants that both darken, the one that explains the miss is blamed" {
   both = [add(1, "black", 500), add(2, "navy", 500)]
   expect marks(both, [draw(20, lab(47.0, 0.0, 0.0))]) == ["black 60% over"]
