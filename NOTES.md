@@ -19,3 +19,40 @@
 5. An addition is only said to undo an overshoot if there was one earlier in the same batch.
 6. No hour is lost twice, and a batch never loses more time than it spent in the mixer.
 7. The order of the rows in a log changes nothing in the report.
+
+## Other rules
+### Logs
+- One bad row stops the report. That includes a row for a batch that's never loaded or isn't in its
+  mixer at the time, a second load or unload, and a start or stop that doesn't alternate.
+- A mixer stirs only from a `start` to a `stop` or the `unload`. A batch needn't be unloaded yet.
+- Identical dispenser rows are separate shots. A row of 0 g is ignored, and a negative one refused.
+- Grams and kilograms have up to three decimals. Colors lie within ±1,000,000, a tolerance is from
+  0.000001 to 1,000,000, and `stir_minutes` is at most 1,000,000.
+- Readings with the same batch and `drawn` time are of one sample, and are averaged.
+- A batch's times are shown at the UTC offset of its `load` row.
+
+### Rounds
+- An addition at the very moment of a draw isn't in that sample.
+- Until something is added, the required stirring counts from loading.
+- A round lasts from the previous draw, or the loading, to its own draw.
+- Additions after the last sample make a round that's "never sampled". It lasts from the first of them
+  to the unloading, or to the last of them if the batch is still in the mixer.
+
+### Effects
+- A dose is grams for each kilogram that was loaded. The colorant's own weight isn't counted.
+- What's added before a batch's first trusted sample teaches nothing, as no color is known before it.
+- An effect is unknown if the colorant is in no lesson, if its doses follow others' so closely that
+  its variance grows more than a hundredfold, or if its standard error is half its size or more.
+- A colorant with an unknown effect is never marked. Others in its round still can be.
+
+### Marks and hours
+- A round with no trusted reading is judged by an estimate, from a neighboring round and the effects.
+  If there's none, it has no overshoot, and later rounds aren't blamed on earlier overshoots.
+- A colorant overshoots if its excess moved the color by more than half the tolerance. The round's
+  whole excess also has to be above the tolerance, or to have made the miss a tenth of it worse.
+- A batch would have had a use for a colorant if it would still have been out of tolerance, and some
+  amount would have brought it closer by a tenth of the tolerance.
+- A round only mends an overshoot if all its colorants are undos, or if the batch would have passed by
+  then without the excess. An undo names the latest round that overshot.
+- An avoidable round loses all its time, less any stirring that the last needed round still lacked.
+- A batch's first round is never avoidable, and nor is sampling again after a trusted sample.
