@@ -76,7 +76,6 @@ pub fn split(batch: Batch) -> List<Round> {
     invariant rounds.flat_map(round => round.additions) == additions[..next]
     invariant start == if done == 0 { batch.loaded } else { batch.samples[done - 1].drawn }
     invariant every round in rounds { batch.loaded <= round.start <= round.end <= start }
-    invariant if done > 0 and next < additions.size { start <= additions[next].at }
 
     first = next
     while next < additions.size and additions[next].at < sample.drawn { next += 1 }

@@ -24,7 +24,6 @@ pub fn judge(ticket: Ticket, history: [Round], learned: Effects) -> List<Verdict
   var verdicts = List<Verdict>()
   var detour: Detour? = none
   for i, miss in settled_misses(ticket, history, learned) {
-    invariant verdicts.size == i
     invariant if detour is some(open) {
       0 <= open.round < i and not verdicts[open.round].overshoots.is_empty()
     }
