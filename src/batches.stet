@@ -2,6 +2,8 @@
 import time
 import ./color { Color }
 
+part proofs/batches
+
 pub type Grams = Decimal(3)
 pub type Kilograms = Decimal(3)
 
@@ -37,7 +39,14 @@ pub data Batch {
   },
     every i in 1..samples.size { samples[i - 1].drawn < samples[i].drawn },
     every addition in additions { loaded <= addition.at <= (unloaded else addition.at) },
-    every sample in samples { loaded <= sample.drawn <= (unloaded else sample.drawn) }
+    every sample in samples { loaded <= sample.drawn <= (unloaded else sample.drawn) },
+    are_in_sequence(runs)
+
+// Each run stops before the next one starts.
+pub fn are_in_sequence(runs: [Run]) -> Bool {
+  runs.all(run => run.start <= (run.stop else run.start))
+    and (every i in 1..runs.size { runs[i - 1].stop is some(stop) and stop <= runs[i].start })
+}
 
 // Returns the grams of colorant for each kilogram of paint.
 pub fn Ticket.dose(self, grams: Grams) -> F64 { F64(grams.units) / F64(@paint.units) }
@@ -60,11 +69,26 @@ pub fn by_colorant(additions: [Addition]) -> Map<Text, Grams> {
   totals
 }
 
+// `tick` is a microsecond, counted from the epoch.
+spec fn Run.covers(self, tick: Int) -> Bool {
+  @start.micros() <= tick and if @stop is some(stop) { tick < stop.micros() } else { true }
+}
+
+// Counts one by one the microseconds between two moments in which the mixer was running.
+pub spec fn ticks_running(runs: [Run], from: Moment, to: Moment) -> Int {
+  range_list(from.micros(), to.micros()).count(tick => runs.any(run => run.covers(tick)))
+}
+
 fn Run.time_between(self, from: Moment, to: Moment) -> Duration {
   max(min(@stop else to, to) - max(@start, from), 0s)
 }
 
 // Returns how long the mixer was really running between two moments.
 pub fn Batch.stirring_between(self, from: Moment, to: Moment) -> Duration {
+  claim result.micros() == ticks_running(@runs, from, to) by { runs_add_up(@runs, from, to) }
+
+  // There's never more stirring than there was time.
+  claim 0s <= result <= max(to - from, 0s)
+
   @runs.sum(run => run.time_between(from, to))
 }

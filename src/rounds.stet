@@ -1,5 +1,5 @@
 // Splits a batch's history into rounds of tinting and measuring.
-import ./batches { Addition, Batch, Sample }
+import ./batches { Addition, Batch, Sample, ticks_running }
 import ./color { Color }
 
 // The additions since the previous sample was drawn, and the sample that first contained them.
@@ -29,6 +29,10 @@ fn round_of(
   start: Moment,
   end: Moment,
 ) -> Round {
+  claim if every i, addition in batch.additions { (addition.at < end) == (i < next) } {
+    (result.stirring_owed <= 0s) == is_stirred_in(batch, end)
+  }
+
   disturbed = if next == 0 { batch.loaded } else { batch.additions[next - 1].at }
   stirred = batch.stirring_between(disturbed, end)
   stirring_owed = max(batch.ticket.required_stirring - stirred, 0s)
@@ -37,10 +41,10 @@ fn round_of(
 
 // The mixer ran for the required time between the latest addition, or else the loading, and the
 // draw.
-spec fn is_stirred_in(batch: Batch, round: Round) -> Bool {
-  sample = round.sample else return false
-  since = batch.additions.last_where(addition => addition.at < sample.drawn)?.at else batch.loaded
-  batch.stirring_between(since, sample.drawn) >= batch.ticket.required_stirring
+pub spec fn is_stirred_in(batch: Batch, drawn: Moment) -> Bool {
+  opaque
+  since = batch.additions.last_where(addition => addition.at < drawn)?.at else batch.loaded
+  ticks_running(batch.runs, since, drawn) >= batch.ticket.required_stirring.micros()
 }
 
 pub fn split(batch: Batch) -> List<Round> {
@@ -50,6 +54,7 @@ pub fn split(batch: Batch) -> List<Round> {
   // Each sample ends one round, and only the last round can be without one.
   claim batch.samples.size <= result.size <= batch.samples.size + 1
   claim every i, sample in batch.samples { identical(result[i].sample, some(sample)) }
+  claim if result.size > batch.samples.size { result[batch.samples.size].sample is none }
 
   // A sample contains just the additions that were dispensed before it was drawn.
   claim every i, sample in batch.samples {
@@ -58,9 +63,14 @@ pub fn split(batch: Batch) -> List<Round> {
     }
   }
 
-  // A reading is only trusted after the required stirring since the latest addition.
+  // A reading is trusted just when it had the required stirring, and is premature otherwise.
   claim every round in result {
-    if round.trusted_color() is not none { is_stirred_in(batch, round) }
+    match round.sample {
+      some(sample) if is_stirred_in(batch, sample.drawn) =>
+        identical(round.trusted_color(), some(sample.color)) and not round.is_premature()
+      some(_) => round.trusted_color() is none and round.is_premature()
+      none => round.trusted_color() is none and not round.is_premature()
+    }
   }
 
   // The rounds don't overlap, and they lie within the batch's time in the mixer.
@@ -76,9 +86,15 @@ pub fn split(batch: Batch) -> List<Round> {
     invariant rounds.flat_map(round => round.additions) == additions[..next]
     invariant start == if done == 0 { batch.loaded } else { batch.samples[done - 1].drawn }
     invariant every round in rounds { batch.loaded <= round.start <= round.end <= start }
+    invariant every i, addition in additions { (addition.at < start) == (i < next) }
+    invariant every round in rounds {
+      round.sample is some(taken)
+        and (round.stirring_owed <= 0s) == is_stirred_in(batch, taken.drawn)
+    }
 
     first = next
     while next < additions.size and additions[next].at < sample.drawn { next += 1 }
+    prove every i, addition in additions { (addition.at < sample.drawn) == (i < next) }
     rounds.push(round_of(batch, first, next, sample, start, sample.drawn))
     start = sample.drawn
   }

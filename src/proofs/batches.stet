@@ -1,0 +1,36 @@
+// Why adding up the runs gives the same time as counting the microseconds one by one.
+part of batches
+
+proof fn run_is_counted(run: Run, from: Int, to: Int) {
+  decreases to - from
+
+  spec end = if run.stop is some(stop) { min(stop.micros(), to) } else { to }
+  claim range_list(from, to).count(tick => run.covers(tick))
+    == max(end - max(run.start.micros(), from), 0)
+
+  if from < to { run_is_counted(run, from, to - 1) }
+}
+
+proof fn earlier_runs_have_stopped(runs: [Run], at: Int) {
+  require are_in_sequence(runs), 0 <= at < runs.size
+  claim every i in 0..at { runs[i].stop is some(stop) and stop <= runs[at].start }
+
+  if at > 0 { earlier_runs_have_stopped(runs, at - 1) }
+}
+
+proof fn runs_add_up(runs: [Run], from: Moment, to: Moment) {
+  require are_in_sequence(runs)
+  claim runs.sum(run => run.time_between(from, to)).micros() == ticks_running(runs, from, to)
+
+  if runs.last() is some(last) {
+    earlier = runs[..runs.size - 1]
+    runs_add_up(earlier, from, to)
+    earlier_runs_have_stopped(runs, runs.size - 1)
+    run_is_counted(last, from.micros(), to.micros())
+    prove ticks_running(runs, from, to)
+      == ticks_running(earlier, from, to)
+        + range_list(from.micros(), to.micros()).count(tick => last.covers(tick))
+    prove runs.sum(run => run.time_between(from, to))
+      == earlier.sum(run => run.time_between(from, to)) + last.time_between(from, to)
+  }
+}
