@@ -49,7 +49,7 @@ pub fn are_in_sequence(runs: [Run]) -> Bool {
 }
 
 // Returns the grams of colorant for each kilogram of paint.
-pub fn Ticket.dose(self, grams: Grams) -> F64 { F64(grams.units) / F64(@paint.units) }
+pub fn dose(grams: Grams, paint: Kilograms) -> F64 { F64(grams.units) / F64(paint.units) }
 
 // Returns how a color differs from the target.
 pub fn Ticket.miss(self, color: Color) -> Color { color.minus(@target) }

@@ -1,8 +1,8 @@
 // Learns what each colorant does to the color, for each gram in a kilogram of paint.
-import ./batches { Batch, by_colorant }
+import ./batches { Addition, Batch, by_colorant, dose }
 import ./color { Color }
 import ./fit { Equation, Estimate, Term }
-import ./rounds { Round }
+import ./lessons { Lesson }
 
 pub type Knowledge =
   | known(Estimate)
@@ -16,9 +16,6 @@ pub data Effect { knowledge: Knowledge, lessons: Int }
 // lesson typically is from what the effects predict.
 pub data Effects { colorants: Map<Text, Effect>, scatter: F64? }
 
-// The change between the samples of two rounds, which the additions after the first one caused.
-data Lesson { from: Int, to: Int, change: Color }
-
 // An effect whose standard error is above this share of its size isn't used.
 const most_relative_error = 0.5
 
@@ -26,55 +23,57 @@ pub fn Effects.of(self, colorant: Str) -> Color? {
   if @colorants.get(colorant)?.knowledge is some(:known(estimate)) { estimate.value } else { none }
 }
 
-// A lesson reaches across premature samples, so the additions in their rounds still count.
-fn lessons_in(history: [Round]) -> List<Lesson> {
-  // A lesson is the difference between two trusted readings.
-  claim every lesson in result {
-    0 <= lesson.from < lesson.to < history.size
-      and history[lesson.from].trusted_color() is some(before)
-      and history[lesson.to].trusted_color() is some(after)
-      and identical(lesson.change, after.minus(before))
-  }
+pub fn learn(batches: [Batch]) -> Effects {
+  // The effects depend on nothing but the batches' lessons and the colorants' names.
+  spec taught = batches.flat_map(batch => lessons.taught_by(batch))
+  spec dispensed = batches.flat_map(batch => batch.additions)
+  claim identical(result, learn_from(taught, colorant_names(dispensed)))
 
-  var lessons = List<Lesson>()
-  var latest: (Int, Color)? = none
-  for to, round in history {
-    invariant if latest is some((at, color)) {
-      0 <= at < to and identical(history[at].trusted_color(), some(color))
-    }
-
-    after = round.trusted_color() else continue
-    if latest is some((from, before)) {
-      lessons.push(Lesson { from, to, change: after.minus(before) })
-    }
-
-    latest = (to, after)
-  }
-
-  lessons
+  names = colorant_names(batches.flat_map(batch => batch.additions))
+  learn_from(batches.flat_map(batch => lessons.find(batch)), names)
 }
 
-pub fn learn(batches: [Batch]) -> Effects {
+// Whatever the premature samples read, and however late any sample was measured, the same is
+// learned.
+pub proof fn premature_readings_teach_nothing(batches: [Batch], others: [Batch]) {
+  require batches.size == others.size
+  require every i, batch in batches { lessons.agree_when_stirred(batch, others[i]) }
+  claim if learn(batches) returns learned and learn(others) returns other_learned {
+    identical(learned, other_learned)
+  }
+
+  prove every i, batch in batches {
+    identical(lessons.taught_by(batch), lessons.taught_by(others[i]))
+  } by {
+    lessons.teach_alike(batch, others[i])
+  }
+
+  flat_map_same(
+    batches,
+    batch => lessons.taught_by(batch),
+    others,
+    batch => lessons.taught_by(batch),
+  )
+  flat_map_same(batches, batch => batch.additions, others, batch => batch.additions)
+}
+
+fn learn_from(taught: [Lesson], names: [Text]) -> Effects {
   var unknowns = Map<Text, Int>(), lesson_counts = Map<Text, Int>()
   var equations = List<Equation>()
-  for batch in batches {
-    history = rounds.split(batch)
-    for lesson in lessons_in(history) {
-      additions = history[lesson.from + 1..lesson.to + 1].flat_map(round => round.additions)
-      var terms = List<Term>()
-      for colorant, grams in by_colorant(additions) {
-        if not unknowns.has(colorant) { unknowns[colorant] = unknowns.size }
-        terms.push(Term { unknown: unknowns[colorant], amount: batch.ticket.dose(grams) })
-        lesson_counts.increment(colorant)
-      }
-
-      if not terms.is_empty() { equations.push(Equation { terms, change: lesson.change }) }
+  for lesson in taught {
+    var terms = List<Term>()
+    for colorant, grams in by_colorant(lesson.additions) {
+      if not unknowns.has(colorant) { unknowns[colorant] = unknowns.size }
+      terms.push(Term { unknown: unknowns[colorant], amount: dose(grams, lesson.paint) })
+      lesson_counts.increment(colorant)
     }
+
+    if not terms.is_empty() { equations.push(Equation { terms, change: lesson.change }) }
   }
 
   solution = fit.solve(unknowns.size, equations)
   var colorants = Map<Text, Effect>()
-  for name in colorant_names(batches) {
+  for name in names {
     colorants[name] = if unknowns.get(name) is some(unknown) {
       Effect {
         knowledge: knowledge_from(solution.estimates[unknown]),
@@ -88,13 +87,8 @@ pub fn learn(batches: [Batch]) -> Effects {
   Effects { colorants, scatter: solution.scatter }
 }
 
-fn colorant_names(batches: [Batch]) -> List<Text> {
-  var names = Set<Text>()
-  for batch in batches {
-    for addition in batch.additions { names.add(addition.colorant) }
-  }
-
-  names.keys().sorted()
+fn colorant_names(additions: [Addition]) -> List<Text> {
+  Set.of(additions.map(addition => addition.colorant)).keys().sorted()
 }
 
 fn knowledge_from(fitted: Estimate?) -> Knowledge {

@@ -1,5 +1,5 @@
 // Works out how much of a round's colorant was too much.
-import ./batches { Addition, Grams, Ticket, by_colorant }
+import ./batches { Addition, Grams, Ticket, by_colorant, dose }
 import ./color { Color, no_change }
 import ./effects { Effects }
 
@@ -17,7 +17,7 @@ const least_gain = 0.01
 pub fn pushes_of(ticket: Ticket, additions: [Addition], learned: Effects) -> List<Push> {
   by_colorant(additions).filter_map((colorant, grams) => {
     learned.of(colorant)
-      .map(effect => Push { colorant, grams, change: effect.times(ticket.dose(grams)) })
+      .map(effect => Push { colorant, grams, change: effect.times(dose(grams, ticket.paint)) })
   })
 }
 
