@@ -62,8 +62,20 @@ pub fn Ticket.is_closer(self, miss: Color, other_miss: Color) -> Bool {
   other_miss.length() - miss.length() >= @tolerance / 10.0
 }
 
+pub spec fn milligrams_of(colorant: Str, additions: [Addition]) -> Int {
+  additions.sum(addition => if addition.colorant == colorant { addition.grams.units } else { 0 })
+}
+
 // Adds up the grams of each colorant.
 pub fn by_colorant(additions: [Addition]) -> Map<Text, Grams> {
+  claim every colorant: Text {
+    result.has(colorant) == additions.any(each => each.colorant == colorant)
+  }
+
+  claim every colorant: Text {
+    (result.get(colorant)?.units else 0) == milligrams_of(colorant, additions)
+  }
+
   var totals = Map<Text, Grams>()
   for addition in additions { totals.get_or_insert(addition.colorant, 0) += addition.grams }
   totals

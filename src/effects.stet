@@ -1,7 +1,8 @@
 // Learns what each colorant does to the color, for each gram in a kilogram of paint.
-import ./batches { Addition, Batch, by_colorant, dose }
+import ./batches { Addition, Batch }
 import ./color { Color }
-import ./fit { Equation, Estimate, Term }
+import ./equations { Problem }
+import ./fit { Estimate }
 import ./lessons { Lesson }
 
 pub type Knowledge =
@@ -58,26 +59,24 @@ pub proof fn premature_readings_teach_nothing(batches: [Batch], others: [Batch])
 }
 
 fn learn_from(taught: [Lesson], names: [Text]) -> Effects {
-  var unknowns = Map<Text, Int>(), lesson_counts = Map<Text, Int>()
-  var equations = List<Equation>()
-  for lesson in taught {
-    var terms = List<Term>()
-    for colorant, grams in by_colorant(lesson.additions) {
-      if not unknowns.has(colorant) { unknowns[colorant] = unknowns.size }
-      terms.push(Term { unknown: unknowns[colorant], amount: dose(grams, lesson.paint) })
-      lesson_counts.increment(colorant)
+  // An effect that's given is the fit's estimate for that colorant, and not for another.
+  spec posed = Problem(taught)
+  claim every name, effect in result.colorants {
+    if effect.knowledge is :known(estimate) {
+      posed.unknowns.get(name) is some(unknown)
+        and fit.solve(posed.unknowns.size, posed.equations).estimates.get(unknown) is some(fitted)
+        and identical(fitted, some(estimate))
     }
-
-    if not terms.is_empty() { equations.push(Equation { terms, change: lesson.change }) }
   }
 
-  solution = fit.solve(unknowns.size, equations)
+  problem = Problem(taught)
+  solution = fit.solve(problem.unknowns.size, problem.equations)
   var colorants = Map<Text, Effect>()
   for name in names {
-    colorants[name] = if unknowns.get(name) is some(unknown) {
+    colorants[name] = if problem.unknowns.get(name) is some(unknown) {
       Effect {
         knowledge: knowledge_from(solution.estimates[unknown]),
-        lessons: lesson_counts[name],
+        lessons: problem.lesson_counts[name],
       }
     } else {
       Effect { knowledge: :unseen, lessons: 0 }
