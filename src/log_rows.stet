@@ -86,12 +86,13 @@ pub fn read<T: csv.Csv + Owned>(log: LogKind, text: Str) -> List<(Place, T)> {
 }
 
 // A time has to give its offset from UTC, or a change of the clocks could reorder a batch's story.
-pub fn Place.zoned_time(self, column: Str, cell: Str) -> (Moment, time.Offset) {
-  (timestamp, offset) = time.Timestamp.parse_zoned(cell) catch _ {
-    fail @problem("{column}: expected a time such as 2027-01-04T08:30:00+01:00")
-  }
-
+pub fn parse_time(cell: Str) -> (Moment, time.Offset)? {
+  (timestamp, offset) = time.Timestamp.parse_zoned(cell) catch _ { return none }
   (timestamp.moment(), offset)
+}
+
+pub fn Place.zoned_time(self, column: Str, cell: Str) -> (Moment, time.Offset) {
+  parse_time(cell) else fail @problem("{column}: expected a time such as 2027-01-04T08:30:00+01:00")
 }
 
 pub fn Place.moment(self, column: Str, cell: Str) -> Moment { @zoned_time(column, cell).0 }

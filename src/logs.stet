@@ -3,7 +3,8 @@
 import time
 import ./batches { Addition, Batch, Grams, Run, Sample, Ticket }
 import ./color { Color, no_change }
-import ./log_rows { BadLog, DispenserRow, LabRow, MixerRow, Place }
+import ./log_rows { BadLog, DispenserRow, LabRow, MixerRow, Place, parse_time }
+import ./rounds
 
 data Reading { drawn: Moment, measured: Moment, color: Color }
 
@@ -25,27 +26,112 @@ data Draft {
 
 type Drafts { by_name: Map<Text, Draft> = Map() }
 
+// What the dispenser's rows say went into a batch.
+pub spec fn dispensed_into(name: Str, rows: [(Place, DispenserRow)]) -> List<Addition> {
+  rows.filter_map(((_, row)) => {
+    if row.batch == name and row.grams > 0 and parse_time(row.time) is some((at, _)) {
+      Addition { at, colorant: row.colorant, grams: row.grams }
+    } else {
+      none
+    }
+  })
+}
+
+// Every row has a time and belongs to one batch, and each batch has just its own rows' additions.
+pub spec fn hold_all_dispensed(batches: [Batch], rows: [(Place, DispenserRow)]) -> Bool {
+  batches.all_distinct(batch => batch.name)
+    and rows.all(
+      ((_, row)) => parse_time(row.time) is not none
+        and batches.any(batch => batch.name == row.batch)
+    )
+    and batches.all(batch => is_permutation(batch.additions, dispensed_into(batch.name, rows)))
+}
+
 // Returns the batches in the order they were loaded.
 pub fn read_batches(mixer: Str, dispenser: Str, lab: Str) -> List<Batch> {
-  var drafts = Drafts {}
+  claim if succeeds {
+    hold_all_dispensed(result, log_rows.read<DispenserRow>(:dispenser, dispenser))
+  }
+
+  var drafts = Drafts.of_events(log_rows.read<MixerRow>(:mixer, mixer))
+  drafts.add_additions(log_rows.read<DispenserRow>(:dispenser, dispenser))
+  drafts.add_readings(log_rows.read<LabRow>(:lab, lab))
+  drafts.finish()
+}
+
+// A batch's rounds hold each shot that the dispenser logged for it once, and nothing else.
+pub proof fn each_shot_is_in_one_round(mixer: Str, dispenser: Str, lab: Str) {
+  claim if read_batches(mixer, dispenser, lab) returns batches
+      and log_rows.read<DispenserRow>(:dispenser, dispenser) returns rows {
+    every batch in batches {
+      if rounds.split(batch) returns history {
+        is_permutation(history.flat_map(round => round.additions), dispensed_into(batch.name, rows))
+      }
+    }
+  }
+}
+
+fn Drafts.of_events(take events: List<(Place, MixerRow)>) -> Drafts {
+  claim if succeeds {
+    every _, draft in result.by_name { draft.additions.is_empty() }
+  }
 
   // The loads and unloads come first, as every other row is checked against them.
-  var events = log_rows.read<MixerRow>(:mixer, mixer)
   events.sort_by(((_, row)) => match row.event {
     :load => 0
     :unload => 1
     :start | :stop => 2
   })
 
+  var drafts = Drafts {}
   for (place, row) in events { drafts.add_event(place, row) }
-  for (place, row) in log_rows.read<DispenserRow>(:dispenser, dispenser) {
-    drafts.add_addition(place, row)
+  drafts
+}
+
+fn Drafts.add_additions(edit self, rows: [(Place, DispenserRow)]) {
+  claim if succeeds {
+    every (_, row) in rows { parse_time(row.time) is not none and @by_name.has(row.batch) }
   }
 
-  for (place, row) in log_rows.read<LabRow>(:lab, lab) { drafts.add_reading(place, row) }
+  claim if succeeds {
+    every name, draft in @by_name {
+      (old @by_name).get(name) is some(was)
+        and draft.additions == was.additions + dispensed_into(name, rows)
+    }
+  }
+
+  for done, (place, row) in rows {
+    invariant every name, draft in @by_name {
+      (old @by_name).get(name) is some(was)
+        and draft.additions == was.additions + dispensed_into(name, rows[..done])
+    }
+
+    @add_addition(place, row)
+  }
+}
+
+fn Drafts.add_readings(edit self, rows: [(Place, LabRow)]) {
+  claim every name: Text {
+    @by_name.get(name)?.additions == (old @by_name).get(name)?.additions
+  }
+
+  for (place, row) in rows { @add_reading(place, row) }
+}
+
+fn Drafts.finish(self) -> List<Batch> {
+  claim if succeeds { result.all_distinct(batch => batch.name) }
+  claim if succeeds {
+    every name, _ in @by_name { result.any(batch => batch.name == name) }
+  }
+
+  claim if succeeds {
+    every batch in result {
+      @by_name.get(batch.name) is some(draft) and is_permutation(batch.additions, draft.additions)
+    }
+  }
 
   var batches = List<Batch>()
-  for name, draft in drafts.by_name { batches.push(draft.finish(name)) }
+  for name, draft in @by_name { batches.push(draft.finish(name)) }
   batches.sort_by(batch => (batch.loaded, batch.name[..]))
   batches
 }
@@ -117,6 +203,10 @@ fn Drafts.add_reading(edit self, place: Place, row: LabRow) {
 }
 
 fn Draft.finish(self, name: Str) -> Batch {
+  claim if succeeds {
+    result.name == name and is_permutation(result.additions, @additions)
+  }
+
   readings = @readings.sorted_by(each => (each.drawn, each.color.l, each.color.a, each.color.b))
   Batch {
     name,

@@ -45,6 +45,21 @@ test "additions are put in order of time, whatever their offsets, and empty shot
   expect read(dispenser: rows)[0].additions == [add(3, "blue", 7), add(9, "red", 5)]
 }
 
+test "identical rows are separate shots, and each goes into its own batch" {
+  loads: List<Str> = ["@01,A2,load,M2,100,10,50,0,0,1", load]
+  rows: List<Str> = ["@05,B1,red,5", "@05,A2,red,5", "@05,B1,red,5", "@06,A2,blue,0.001"]
+  batches = read(loads, rows)
+  expect batches.map(batch => batch.name) == ["B1", "A2"]
+  expect batches[0].additions == [add(5, "red", 5), add(5, "red", 5)]
+  expect batches[1].additions == [add(5, "red", 5), Addition { ..add(6, "blue", 1), grams: 0.001 }]
+}
+
+test "columns may be in any order and any case, and others are ignored" {
+  dispenser = "Grams,operator, colorant ,batch,time\r\n7,\"Lee, A\",red,B1,1970-01-01T00:03:00Z\r\n"
+  batches = read_batches(log_of(mixer_header, [load]), dispenser, "b,a,l,batch,measured,drawn")
+  expect batches[0].additions == [add(3, "red", 7)]
+}
+
 test "samples are in the order they were drawn, and readings of the same one are averaged" {
   rows: List<Str> = ["@20,@25,B1,50,0,0", "@10,@50,B1,41,2,0", "@10,@30,B1,43,4,0"]
   expect read(readings: rows)[0].samples == [
