@@ -1,12 +1,11 @@
 // Gathers the rows of the three logs into batches. A row that has no place in a batch is refused,
 // since leaving it out would tell a false story.
 import time
-import ./batches { Addition, Batch, Grams, Run, Sample, Ticket }
-import ./color { Color, no_change }
+import ./batches { Addition, Batch, Grams, Run, Ticket }
+import ./color { Color }
 import ./log_rows { BadLog, DispenserRow, LabRow, MixerRow, Place, parse_time }
 import ./rounds
-
-data Reading { drawn: Moment, measured: Moment, color: Color }
+import ./samples { Reading, are_made_of }
 
 // A start or a stop of a mixer.
 data Switch { at: Moment, place: Place }
@@ -26,6 +25,8 @@ data Draft {
 
 type Drafts { by_name: Map<Text, Draft> = Map() }
 
+spec fn has_batch(batches: [Batch], name: Str) -> Bool { batches.any(batch => batch.name == name) }
+
 // What the dispenser's rows say went into a batch.
 pub spec fn dispensed_into(name: Str, rows: [(Place, DispenserRow)]) -> List<Addition> {
   rows.filter_map(((_, row)) => {
@@ -40,11 +41,24 @@ pub spec fn dispensed_into(name: Str, rows: [(Place, DispenserRow)]) -> List<Add
 // Every row has a time and belongs to one batch, and each batch has just its own rows' additions.
 pub spec fn hold_all_dispensed(batches: [Batch], rows: [(Place, DispenserRow)]) -> Bool {
   batches.all_distinct(batch => batch.name)
-    and rows.all(
-      ((_, row)) => parse_time(row.time) is not none
-        and batches.any(batch => batch.name == row.batch)
-    )
+    and rows.all(((_, row)) => parse_time(row.time) is not none and has_batch(batches, row.batch))
     and batches.all(batch => is_permutation(batch.additions, dispensed_into(batch.name, rows)))
+}
+
+spec fn reading_in(row: LabRow) -> Reading? {
+  (drawn, _) = try parse_time(row.drawn)
+  (measured, _) = try parse_time(row.measured)
+  Reading { drawn, measured, color: Color { l: row.l, a: row.a, b: row.b } }
+}
+
+spec fn readings_of(name: Str, rows: [(Place, LabRow)]) -> List<Reading> {
+  rows.filter_map(((_, row)) => if row.batch == name { reading_in(row) } else { none })
+}
+
+// Every row is a reading of some batch, and each batch's samples are made of just its own.
+spec fn hold_all_readings(batches: [Batch], rows: [(Place, LabRow)]) -> Bool {
+  rows.all(((_, row)) => reading_in(row) is not none and has_batch(batches, row.batch))
+    and batches.all(batch => are_made_of(batch.samples, readings_of(batch.name, rows)))
 }
 
 // Returns the batches in the order they were loaded.
@@ -52,6 +66,8 @@ pub fn read_batches(mixer: Str, dispenser: Str, lab: Str) -> List<Batch> {
   claim if succeeds {
     hold_all_dispensed(result, log_rows.read<DispenserRow>(:dispenser, dispenser))
   }
+
+  claim if succeeds { hold_all_readings(result, log_rows.read<LabRow>(:lab, lab)) }
 
   var drafts = Drafts.of_events(log_rows.read<MixerRow>(:mixer, mixer))
   drafts.add_additions(log_rows.read<DispenserRow>(:dispenser, dispenser))
@@ -73,7 +89,7 @@ pub proof fn each_shot_is_in_one_round(mixer: Str, dispenser: Str, lab: Str) {
 
 fn Drafts.of_events(take events: List<(Place, MixerRow)>) -> Drafts {
   claim if succeeds {
-    every _, draft in result.by_name { draft.additions.is_empty() }
+    every _, draft in result.by_name { draft.additions.is_empty() and draft.readings.is_empty() }
   }
 
   // The loads and unloads come first, as every other row is checked against them.
@@ -89,6 +105,10 @@ fn Drafts.of_events(take events: List<(Place, MixerRow)>) -> Drafts {
 }
 
 fn Drafts.add_additions(edit self, rows: [(Place, DispenserRow)]) {
+  claim every name: Text {
+    identical(@by_name.get(name)?.readings, (old @by_name).get(name)?.readings)
+  }
+
   claim if succeeds {
     every (_, row) in rows { parse_time(row.time) is not none and @by_name.has(row.batch) }
   }
@@ -115,7 +135,25 @@ fn Drafts.add_readings(edit self, rows: [(Place, LabRow)]) {
     @by_name.get(name)?.additions == (old @by_name).get(name)?.additions
   }
 
-  for (place, row) in rows { @add_reading(place, row) }
+  claim if succeeds {
+    every (_, row) in rows { reading_in(row) is not none and @by_name.has(row.batch) }
+  }
+
+  claim if succeeds {
+    every name, draft in @by_name {
+      (old @by_name).get(name) is some(was)
+        and identical(draft.readings, was.readings + readings_of(name, rows))
+    }
+  }
+
+  for done, (place, row) in rows {
+    invariant every name, draft in @by_name {
+      (old @by_name).get(name) is some(was)
+        and identical(draft.readings, was.readings + readings_of(name, rows[..done]))
+    }
+
+    @add_reading(place, row)
+  }
 }
 
 fn Drafts.finish(self) -> List<Batch> {
@@ -126,7 +164,9 @@ fn Drafts.finish(self) -> List<Batch> {
 
   claim if succeeds {
     every batch in result {
-      @by_name.get(batch.name) is some(draft) and is_permutation(batch.additions, draft.additions)
+      @by_name.get(batch.name) is some(draft)
+        and is_permutation(batch.additions, draft.additions)
+        and are_made_of(batch.samples, draft.readings)
     }
   }
 
@@ -204,10 +244,11 @@ fn Drafts.add_reading(edit self, place: Place, row: LabRow) {
 
 fn Draft.finish(self, name: Str) -> Batch {
   claim if succeeds {
-    result.name == name and is_permutation(result.additions, @additions)
+    result.name == name
+      and is_permutation(result.additions, @additions)
+      and are_made_of(result.samples, @readings)
   }
 
-  readings = @readings.sorted_by(each => (each.drawn, each.color.l, each.color.a, each.color.b))
   Batch {
     name,
     ticket: @ticket,
@@ -216,7 +257,7 @@ fn Draft.finish(self, name: Str) -> Batch {
     utc_offset: @utc_offset,
     runs: @runs(),
     additions: @additions.sorted_by(each => (each.at, each.colorant[..], each.grams)),
-    samples: readings.chunks_by(each => each.drawn).map(same_draw => sample_of(same_draw)),
+    samples: samples.from_readings(@readings),
   }
 }
 
@@ -239,15 +280,4 @@ fn Draft.runs(self) -> List<Run> {
   }
 
   runs
-}
-
-fn sample_of(readings: [Reading]) -> Sample {
-  var total = no_change, measured = readings[0].measured
-  for reading in readings {
-    total = total.plus(reading.color)
-    measured = min(measured, reading.measured)
-  }
-
-  color = total.times(1.0 / F64(readings.size))
-  Sample { drawn: readings[0].drawn, measured, color, readings: readings.size }
 }

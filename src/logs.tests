@@ -1,3 +1,4 @@
+import ./batches { Sample }
 import ./fixtures { add, lab, minute }
 
 const mixer_header = "time,batch,event,mixer,kg,stir_minutes,target_l,target_a,target_b,tolerance"
