@@ -40,12 +40,18 @@ pub data Batch {
     every i in 1..samples.size { samples[i - 1].drawn < samples[i].drawn },
     every addition in additions { loaded <= addition.at <= (unloaded else addition.at) },
     every sample in samples { loaded <= sample.drawn <= (unloaded else sample.drawn) },
+    loaded <= (unloaded else loaded),
     are_in_sequence(runs)
 
 // Each run stops before the next one starts.
 pub fn are_in_sequence(runs: [Run]) -> Bool {
   runs.all(run => run.start <= (run.stop else run.start))
     and (every i in 1..runs.size { runs[i - 1].stop is some(stop) and stop <= runs[i].start })
+}
+
+// When the batch was unloaded, or else the last moment at which it was tinted or sampled.
+pub spec fn Batch.last_seen(self) -> Moment {
+  @unloaded else max(@additions.last()?.at else @loaded, @samples.last()?.drawn else @loaded)
 }
 
 // Returns the grams of colorant for each kilogram of paint.

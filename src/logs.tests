@@ -90,6 +90,8 @@ test "a mixer log that contradicts itself is refused" {
   expect refusal([load, start, stop]) == "mixer 4: the mixer is stopped when it isn't running"
   expect refusal([load, stop]) == "mixer 3: the mixer is stopped when it isn't running"
   expect refusal([load, start, unload]) == "mixer 3: this is after batch B1 was unloaded"
+  expect refusal(["@04,B1,load,M1,100,10,50,0,0,1", unload])
+    == "mixer 3: this is before batch B1 was loaded"
   expect refusal(["@00,B1,load,M1,100,10,50,,0,1"]) == "mixer 2: a load needs target_a"
 }
 

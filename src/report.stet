@@ -3,16 +3,29 @@ import unicode
 import ./batches { Batch }
 import ./effects { Effect, Effects }
 import ./losses { Cause }
-import ./review { Review }
+import ./review { Review, total_lost, total_lost_to }
 import ./story
 import ./wording { grams_text, hours_text, number_text }
 
 pub fn write(batches: [Batch], learned: Effects) -> Text {
-  var sections: List<Text> = [effects_section(learned)]
-  reviews = batches.map(batch => Review(batch, learned))
-  for review in reviews { sections.push(story.tell(review, learned)) }
-  if not reviews.is_empty() { sections.push(summary_section(reviews)) }
-  sections.join("\n")
+  claim if not batches.is_empty() { result.ends_with(totals_text(review_all(batches, learned))) }
+
+  var text = effects_section(learned)
+  reviews = review_all(batches, learned)
+  for review in reviews { text.add("\n{story.tell(review, learned)}") }
+  if not reviews.is_empty() {
+    text.add("\nSummary\n{summary_table(reviews)}")
+    text.add(totals_text(reviews))
+  }
+
+  text
+}
+
+fn review_all(batches: [Batch], learned: Effects) -> List<Review> {
+  // Each batch is reviewed once.
+  claim identical(result.map(review => review.batch), batches)
+
+  batches.map(batch => Review(batch, learned))
 }
 
 fn effects_section(learned: Effects) -> Text {
@@ -47,34 +60,33 @@ fn effect_cells(effect: Effect) -> List<Text> {
 
 fn unknown_cells(reason: Str) -> List<Text> { ["?", "?", "?", reason] }
 
-fn summary_section(reviews: [Review]) -> Text {
+fn summary_table(reviews: [Review]) -> Text {
   var rows: List<List<Text>> = [
     ["batch", "colorant", "rounds", "premature", "overshot", "undoing", "avoidable", "hours lost"],
   ]
 
   for review in reviews { rows.push(summary_row(review)) }
 
-  var text = "Summary\n"
-  text.add(unicode.format_table(rows, [
-    :left,
-    :right,
-    :right,
-    :right,
-    :right,
-    :right,
-    :right,
-    :right,
-  ]))
-  text.add("{hours_text(reviews.sum(review => review.time_lost()))} h lost to avoidable rounds\n")
+  unicode.format_table(rows, [:left, :right, :right, :right, :right, :right, :right, :right])
+}
+
+fn totals_text(reviews: [Review]) -> Text {
+  claim result.starts_with("{hours_text(total_lost(reviews))} h lost to avoidable rounds\n")
+
+  var causes = ""
   for cause in Cause.all {
-    lost = reviews.sum(review => review.time_lost_to(cause))
-    if lost > 0s { text.add("  {hours_text(lost)} h {cause.label}\n") }
+    lost = total_lost_to(reviews, cause)
+    if lost > 0 { causes.add("  {hours_text(lost)} h {cause.label}\n") }
   }
 
-  text
+  "{hours_text(total_lost(reviews))} h lost to avoidable rounds\n{causes}"
 }
 
 fn summary_row(review: Review) -> List<Text> {
+  // The row gives all the grams that went into the batch, and all the time that it lost.
+  claim result[1] == grams_text(review.grams())
+  claim result.last() == hours_text(review.time_lost().micros())
+
   counts = [
     review.rounds.size,
     review.rounds.count(round => round.is_premature()),
@@ -83,9 +95,8 @@ fn summary_row(review: Review) -> List<Text> {
     review.losses.count(loss => loss is not none),
   ]
 
-  grams = review.rounds.sum(round => round.additions.sum(addition => addition.grams))
-  var row: List<Text> = [review.batch.name, grams_text(grams)]
+  var row: List<Text> = [review.batch.name, grams_text(review.grams())]
   for count in counts { row.push("{count}") }
-  row.push(hours_text(review.time_lost()))
+  row.push(hours_text(review.time_lost().micros()))
   row
 }

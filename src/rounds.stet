@@ -76,7 +76,7 @@ pub fn split(batch: Batch) -> List<Round> {
   // The rounds don't overlap, and they lie within the batch's time in the mixer.
   claim every i in 1..result.size { result[i - 1].end <= result[i].start }
   claim every round in result {
-    batch.loaded <= round.start <= round.end <= (batch.unloaded else round.end)
+    batch.loaded <= round.start <= round.end <= batch.last_seen()
   }
 
   additions = batch.additions

@@ -20,7 +20,7 @@ pub fn tell(review: Review, learned: Effects) -> Text {
     for line in events(batch, round, previous) { lines.push("    {line}") }
     for line in findings(round, review.verdicts[i], learned) { lines.push("    {line}") }
     if review.losses[i] is some(loss) {
-      lines.push("    AVOIDABLE: {hours_text(loss.time)} h lost {loss.cause.label}")
+      lines.push("    AVOIDABLE: {hours_text(loss.time.micros())} h lost {loss.cause.label}")
     }
   }
 

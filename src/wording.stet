@@ -14,7 +14,7 @@ pub fn color_text(color: Color) -> Text {
   "({number_text(color.l)}, {number_text(color.a)}, {number_text(color.b)})"
 }
 
-pub fn hours_text(duration: Duration) -> Text { number_text(duration.float_seconds() / 3600.0) }
+pub fn hours_text(micros: i128) -> Text { number_text(F64(micros) / 1.0e6 / 3600.0) }
 
 pub fn duration_text(duration: Duration) -> Text {
   seconds = duration.seconds()
