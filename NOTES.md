@@ -50,6 +50,8 @@
   If there's none, it has no overshoot, and later rounds aren't blamed on earlier overshoots.
 - A colorant overshoots if its excess moved the color by more than half the tolerance. The round's
   whole excess also has to be above the tolerance, or to have made the miss a tenth of it worse.
+- While an earlier excess is in the paint, a colorant is only blamed for what's too much both with
+  that excess and without it.
 - A batch would have had a use for a colorant if it would still have been out of tolerance, and some
   amount would have brought it closer by a tenth of the tolerance.
 - A round only mends an overshoot if all its colorants are undos, or if the batch would have passed by

@@ -56,8 +56,11 @@ pub fn Detour.advance(
   if ticket.allows(miss) { return [] }
 
   inherited = part_along(@excess(), earlier_excess)
-  var found = overshoots.find(ticket, pushes, miss.minus(inherited))
-  found.retain(each => each.push.change.dot(miss) > 0.0)
+  suspected = overshoots.find(ticket, pushes, miss.minus(inherited))
+
+  // A push that undid just one part of the excess seems to have gone too far once `inherited` is
+  // taken away, so the real miss has to bear the blame out.
+  found = overshoots.confirm(ticket, suspected, miss)
   if not is_skipped {
     shared = found.filter(each => not undoing.any(push => push.colorant == each.push.colorant))
     @miss_without = @miss_without.minus(total_excess(shared))

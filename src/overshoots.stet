@@ -48,6 +48,16 @@ pub fn find(ticket: Ticket, pushes: [Push], miss: Color) -> List<Overshoot> {
   if not ticket.allows(excess) or ticket.is_closer(miss.minus(excess), miss) { found } else { [] }
 }
 
+// Cuts each suspected overshoot down to the part of its excess that was too much given this miss.
+pub fn confirm(ticket: Ticket, suspected: [Overshoot], miss: Color) -> List<Overshoot> {
+  excesses = suspected.map(each => Push { ..each.push, change: each.push.change.times(each.share) })
+  confirmed = find(ticket, excesses, miss)
+  suspected.filter_map(each => {
+    kept = try confirmed.first_where(other => other.push.colorant == each.push.colorant)
+    Overshoot { push: each.push, share: each.share * kept.share }
+  })
+}
+
 // Keeps adjusting whichever share brings the color closest, so that the blame falls on few
 // colorants.
 fn shares_to_leave_out(ticket: Ticket, pushes: [Push], miss: Color) -> List<F64> {

@@ -111,6 +111,17 @@ test "an overshoot can take two colorants to undo" {
     == ["navy 50% over", "white undoes 0, repair", "yellow undoes 0, repair"]
 }
 
+test "undoing one part of an excess isn't an overshoot, unless it really passes the target" {
+  shots = [add(1, "black", 800), add(2, "red", 600), add(21, "white", 500)]
+  too_dark_and_red = draw(20, lab(45.1, 3.0, 0.0))
+  expect marks(shots, [too_dark_and_red, draw(40, lab(50.1, 3.0, 0.0))])[1]
+    == "white undoes 0, repair"
+
+  // Here the white goes 1 past the target, which is 100 g of it.
+  samples = [draw(20, lab(46.0, 3.0, 0.0)), draw(40, lab(51.0, 3.0, 0.0))]
+  expect marks(shots, samples)[1] == "white undoes 0, repair, white 20% over"
+}
+
 test "an earlier round's excess isn't blamed on a later colorant" {
   black = add(1, "black", 1000)
   fair = [draw(20, lab(46.0, 0.0, 1.8)), draw(40, lab(44.8, 0.0, 0.9))]
