@@ -10,6 +10,9 @@
   base than in a white one, so give the program the logs of similar paints.
 - **Is a round avoidable if the batch was already within tolerance?** It's counted so, even if the
   technician meant to get closer still.
+- **Is an excess sized by its own round, or by the finished recipe?** By its own round, as the logs have
+  no recipe. If too much blue stands in for black that's still to come, only part of it is marked, and
+  the yellow that later takes it all back counts as needed. So hours lost can be too few.
 
 ## Rules that must always hold
 1. A reading belongs to the moment its sample was drawn, however late it was measured.
@@ -52,6 +55,8 @@
   whole excess also has to be above the tolerance, or to have made the miss a tenth of it worse.
 - While an earlier excess is in the paint, a colorant is only blamed for what's too much both with
   that excess and without it.
+- A colorant works against an overshoot if some amount of it would shrink the excess, and some amount
+  the miss, by a tenth of the tolerance. One that only cancels an undo's side effect isn't marked.
 - A batch would have had a use for a colorant if it would still have been out of tolerance, and some
   amount would have brought it closer by a tenth of the tolerance.
 - A round only mends an overshoot if all its colorants are undos, or if the batch would have passed by

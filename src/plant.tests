@@ -7,23 +7,26 @@ import ./logs
 import ./report
 import ./review { Review }
 
-const names: [Str; 5] = ["black", "white", "red", "yellow", "blue"]
+const names: [Str; 8] = ["black", "white", "red", "yellow", "blue", "green", "lime", "violet"]
 
-const true_effects = [
+pub const true_effects = [
   [-8.0, -0.1, -0.3],
   [0.8, 0.0, 0.05],
   [-2.0, 5.0, 1.5],
   [-0.4, 0.3, 4.0],
   [-2.0, -1.5, -4.0],
+  [-2.0, -5.0, -1.75],
+  [0.0, -1.2, 4.0],
+  [0.0, 0.6, -2.0],
 ]
 
-const base = [90.0, 0.0, 1.0]
+pub const base = [90.0, 0.0, 1.0]
 
 // What one sample really held: the milligrams that no earlier sample had, and the minutes of
 // stirring.
-data Truth { milligrams: Int, stirred: Int, is_premature: Bool }
+pub data Truth { milligrams: Int, stirred: Int, is_premature: Bool }
 
-data Plant {
+pub data Plant {
   rng: random.Rng,
   lab_rng: random.Rng,  // chooses the laboratory's delays, and what premature samples read
   mixer: List<Text> = [],
@@ -35,30 +38,30 @@ data Plant {
 
 fn stamp(minute: Int) -> Text { time.format(Moment.epoch() + 1m * minute) }
 
-fn Plant.new(seed: u64, lab_seed: u64) -> Plant {
+pub fn Plant.new(seed: u64, lab_seed: u64) -> Plant {
   Plant { rng: random.new(seed), lab_rng: random.new(lab_seed) }
 }
 
-fn Plant.load(edit self, batch: Int, kg: Int, required: Int, target: [F64; 3]) {
+pub fn Plant.load(edit self, batch: Int, kg: Int, required: Int, target: [F64; 3]) {
   ticket = "M{batch},{kg},{required},{target[0]},{target[1]},{target[2]},1"
   @mixer.push("{stamp(0)},B{batch.zero_pad(3)},load,{ticket}")
 }
 
-fn Plant.switch(edit self, batch: Int, minute: Int, event: Str) {
+pub fn Plant.switch(edit self, batch: Int, minute: Int, event: Str) {
   @mixer.push("{stamp(minute)},B{batch.zero_pad(3)},{event},,,,,,,")
 }
 
-fn Plant.dispense(edit self, batch: Int, minute: Int, colorant: Int, milligrams: Int) {
+pub fn Plant.dispense(edit self, batch: Int, minute: Int, colorant: Int, milligrams: Int) {
   grams = "{milligrams / 1000}.{(milligrams % 1000).zero_pad(3)}"
   @dispenser.push("{stamp(minute)},B{batch.zero_pad(3)},{names[colorant]},{grams}")
 }
 
-fn Plant.sample(edit self, batch: Int, minute: Int, color: [F64; 3]) {
+pub fn Plant.sample(edit self, batch: Int, minute: Int, color: [F64; 3]) {
   times = "{stamp(minute)},{stamp(minute + @lab_rng.below(300))}"
   @lab.push("{times},B{batch.zero_pad(3)},{color[0]},{color[1]},{color[2]}")
 }
 
-fn tinted(color: [F64; 3], colorant: Int, milligrams: Int, kg: Int) -> [F64; 3] {
+pub fn tinted(color: [F64; 3], colorant: Int, milligrams: Int, kg: Int) -> [F64; 3] {
   var result = color
   for axis in 0..3 {
     result[axis] += true_effects[colorant][axis] * F64(milligrams) / F64(1000 * kg)
@@ -109,7 +112,7 @@ fn chaotic_plant(seed: u64, lab_seed: u64 = 0) -> Plant {
   plant
 }
 
-fn Plant.read(self) -> (List<Review>, effects.Effects) {
+pub fn Plant.read(self) -> (List<Review>, effects.Effects) {
   batches = logs.read_batches(
     "time,batch,event,mixer,kg,stir_minutes,target_l,target_a,target_b,tolerance\n"
       + @mixer.join("\n"),

@@ -99,6 +99,18 @@ test "white isn't an undo if the batch needed it with any amount of navy" {
   expect marks(additions, [draw(20, lab(46.0, 0.0, 0.0)), draw(40)]) == ["navy 32% over", ""]
 }
 
+// With all the black in, 500 g of the navy turns out too much. Only 260 g was at the time.
+test "an excess is sized by its own round, so what mends the rest was needed anyway" {
+  shots = [
+    add(1, "navy", 1000),
+    add(21, "black", 300),
+    add(41, "white", 400),
+    add(42, "yellow", 300),
+  ]
+  samples = [draw(20, lab(49.0, 0.0, -3.0)), draw(40, lab(46.0, 0.0, -3.0)), draw(60)]
+  expect marks(shots, samples) == ["navy 26% over", "black 64% over", "white undoes 1"]
+}
+
 test "lightening a base that came in dark undoes nothing" {
   additions = [add(1, "red", 300), add(21, "white", 400)]
   expect marks(additions, [draw(20, lab(46.0, 0.0, 0.0)), draw(40)]) == ["", ""]
