@@ -57,3 +57,47 @@ test "without noise, every estimate that's given is right" {
     }
   }
 }
+
+fn dot(u: [Int; 3], v: [Int; 3]) -> Int { u[0] * v[0] + u[1] * v[1] + u[2] * v[2] }
+
+fn cross(u: [Int; 3], v: [Int; 3]) -> [Int; 3] {
+  [u[1] * v[2] - u[2] * v[1], u[2] * v[0] - u[0] * v[2], u[0] * v[1] - u[1] * v[0]]
+}
+
+// An unknown is open if it has a part in some shift of the answers that no equation notices. Such a
+// shift is at right angles to two of the rows or axes, so whole numbers find it exactly.
+fn is_open(unknown: Int, rows: [[Int; 3]]) -> Bool {
+  lines = rows + [[1, 0, 0], [0, 1, 0], [0, 0, 1]]
+  lines.any(u => lines.any(v => {
+    shift = cross(u, v)
+    shift[unknown] != 0 and rows.all(row => dot(row, shift) == 0)
+  }))
+}
+
+// Says whether the other two columns make an unknown's variance grow more than a hundredfold.
+fn is_inflated(unknown: Int, rows: [[Int; 3]]) -> Bool {
+  columns = [0, 1, 2].map(step => {
+    at = (unknown + step) % 3
+    [rows[0][at], rows[1][at], rows[2][at]]
+  })
+
+  (own, normal) = (columns[0], cross(columns[1], columns[2]))
+  dot(own, own) * dot(normal, normal) > 100 * dot(own, normal).pow(2)
+}
+
+test "an unknown has an estimate just when the equations determine it" {
+  for code in 0..3.pow(9) {
+    rows = List.filled_by(3, row => {
+      digits = code / 27.pow(row)
+      [digits % 3, digits / 3 % 3, digits / 9 % 3]
+    })
+
+    if not [0, 1, 2].all(unknown => rows.any(row => row[unknown] > 0)) { continue }
+    given = known(rows.map(row => [F64(row[0]), F64(row[1]), F64(row[2])]))
+    expect (rows, given)
+      == (
+        rows,
+        [0, 1, 2].map(unknown => not is_open(unknown, rows) and not is_inflated(unknown, rows)),
+      )
+  }
+}

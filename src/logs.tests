@@ -69,6 +69,22 @@ test "samples are in the order they were drawn, and readings of the same one are
   ]
 }
 
+test "rows that tie give the same batches in any order, down to the rounding of a mean" {
+  loads: List<Str> = [load, "@00,A2,load,M2,100,10,50,0,0,1"]
+  shots: List<Str> = ["@05,B1,red,2", "@05,B1,red,1", "@05,B1,blue,1"]
+  readings: List<Str> = ["@10,@20,B1,1,1,0.1", "@10,@21,B1,1,1,0.2", "@10,@22,B1,1,1,0.3"]
+  expect read(loads, shots, readings)
+    == read(loads.reversed(), shots.reversed(), readings.reversed())
+}
+
+test "a load that lacks any part of its ticket is refused" {
+  column = each(3..10)
+  var cells = load.split(',').list()
+  cells[column] = ""
+  expect refusal([cells.join(",")])
+    == "mixer 2: a load needs {mixer_header.split(',').list()[column]}"
+}
+
 test "a mixer can stop and start at the same moment, and unloading stops it" {
   rows: List<Str> = [
     "@30,B1,unload,,,,,,,",

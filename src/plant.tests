@@ -156,6 +156,13 @@ test "every effect that's given is the true one, though premature samples read n
   }
 }
 
+test "enough batches teach every colorant's effect" {
+  var plant = Plant(1, 1)
+  for batch in 0..40 { plant.run_chaotic_batch(batch) }
+  learned = plant.read().1
+  expect learned.colorants.count((name, _) => learned.of(name) is not none) == 5
+}
+
 test "the laboratory's delays and premature readings change no conclusion" (seed: u64) {
   (reviews, learned) = chaotic_plant(seed, 1).read()
   (other_reviews, other_learned) = chaotic_plant(seed, 2).read()

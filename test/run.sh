@@ -10,3 +10,11 @@ code=0
 "$PROGRAM" "$example/mixer.csv" "$example/dispenser.csv" missing 2> error || code=$?
 [ "$code" = 2 ]
 grep -q 'no such file or folder' error
+
+if [ -w /dev/full ]; then
+  code=0
+  "$PROGRAM" "$example/mixer.csv" "$example/dispenser.csv" "$example/lab.csv" \
+    > /dev/full 2> error || code=$?
+  [ "$code" = 3 ]
+  grep -q 'the report is incomplete' error
+fi
