@@ -49,12 +49,6 @@ pub proof fn premature_readings_teach_nothing(batches: [Batch], others: [Batch])
     lessons.teach_alike(batch, others[i])
   }
 
-  flat_map_same(
-    batches,
-    batch => lessons.taught_by(batch),
-    others,
-    batch => lessons.taught_by(batch),
-  )
   flat_map_same(batches, batch => batch.additions, others, batch => batch.additions)
 }
 

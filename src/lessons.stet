@@ -86,9 +86,6 @@ pub fn find(batch: Batch) -> List<Lesson> {
     }
 
     after = round.trusted_color() else continue
-    prove to < batch.samples.size
-      and is_stirred_in(batch, batch.samples[to].drawn)
-      and identical(after, batch.samples[to].color)
     if latest is some((from, before)) {
       additions = history[from + 1..to + 1].flat_map(each => each.additions)
       proof rounds_between(history, from, to, batch.samples[from].drawn, batch.samples[to].drawn)

@@ -85,12 +85,10 @@ pub fn split(batch: Batch) -> List<Round> {
     invariant rounds.size == done and 0 <= next <= additions.size
     invariant rounds.flat_map(round => round.additions) == additions[..next]
     invariant start == if done == 0 { batch.loaded } else { batch.samples[done - 1].drawn }
-    invariant every round in rounds { batch.loaded <= round.start <= round.end <= start }
+
+    // `next` divides the additions at the latest draw, which is why round_of finds the right one to
+    // count the stirring from.
     invariant every i, addition in additions { (addition.at < start) == (i < next) }
-    invariant every round in rounds {
-      round.sample is some(taken)
-        and (round.stirring_owed <= 0s) == is_stirred_in(batch, taken.drawn)
-    }
 
     first = next
     while next < additions.size and additions[next].at < sample.drawn { next += 1 }

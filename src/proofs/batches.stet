@@ -27,10 +27,5 @@ proof fn runs_add_up(runs: [Run], from: Moment, to: Moment) {
     runs_add_up(earlier, from, to)
     earlier_runs_have_stopped(runs, runs.size - 1)
     run_is_counted(last, from.micros(), to.micros())
-    prove ticks_running(runs, from, to)
-      == ticks_running(earlier, from, to)
-        + range_list(from.micros(), to.micros()).count(tick => last.covers(tick))
-    prove runs.sum(run => run.time_between(from, to))
-      == earlier.sum(run => run.time_between(from, to)) + last.time_between(from, to)
   }
 }

@@ -15,9 +15,6 @@ proof fn rounds_between(history: [Round], from: Int, to: Int, start: Moment, end
   earlier = history[..from + 1].flat_map(round => round.additions)
   between = history[from + 1..to + 1].flat_map(round => round.additions)
   later = history[to + 1..].flat_map(round => round.additions)
-  flat_map_join(history[..from + 1], history[from + 1..to + 1], round => round.additions)
-  flat_map_join(history[..to + 1], history[to + 1..], round => round.additions)
-  prove identical(history.flat_map(round => round.additions), earlier + between + later)
   filter_none(earlier, addition => start <= addition.at < end)
   filter_all(between, addition => start <= addition.at < end)
   filter_none(later, addition => start <= addition.at < end)
@@ -35,7 +32,6 @@ proof fn spans_join_up(additions: [Addition], start: Moment, middle: Moment, end
 
   if additions.last() is some(last) {
     spans_join_up(additions[..additions.size - 1], start, middle, end)
-    if last.at < middle { filter_none(additions, each => middle <= each.at < end) }
   }
 }
 
@@ -68,11 +64,7 @@ proof fn same_samples_are_trusted(batch: Batch, other: Batch, count: Int) {
     other.samples[..count].filter(sample => is_stirred_in(other, sample.drawn)),
   )
 
-  if count > 0 {
-    same_samples_are_trusted(batch, other, count - 1)
-    drawn = batch.samples[count - 1].drawn
-    prove is_stirred_in(batch, drawn) == is_stirred_in(other, drawn)
-  }
+  if count > 0 { same_samples_are_trusted(batch, other, count - 1) }
 }
 
 proof fn same_readings_teach_alike(

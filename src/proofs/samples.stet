@@ -18,8 +18,6 @@ proof fn chunks_are_whole_draws(sorted: [Reading]) {
   if sorted.size > 0 {
     end = draws[0].size
     drawn = sorted[0].drawn
-    prove identical(draws, [sorted[..end]] + sorted[end..].chunks_by(each => each.drawn))
-    prove every each in sorted[..end] { each.drawn == drawn }
     prove every each in sorted[end..] { each.drawn > drawn }
     chunks_are_whole_draws(sorted[end..])
     filter_all(sorted[..end], each => each.drawn == drawn)
@@ -29,15 +27,8 @@ proof fn chunks_are_whole_draws(sorted: [Reading]) {
       identical(own, sorted.filter(each => each.drawn == own[0].drawn))
     } by {
       filter_none(sorted[..end], each => each.drawn == own[0].drawn)
-      filter_join(sorted[..end], sorted[end..], each => each.drawn == own[0].drawn)
     }
   }
-}
-
-proof fn chunk_makes_sample(readings: [Reading], own: List<Reading>, sample: Sample) {
-  require own.size <= 1 << 48, is_mean_of(sample, own)
-  require is_permutation(own, readings.filter(reading => reading.drawn == sample.drawn))
-  claim is_mean_of_its_own(sample, readings)
 }
 
 proof fn chunks_make_samples(readings: [Reading], sorted: [Reading], samples: [Sample]) {
@@ -57,11 +48,5 @@ proof fn chunks_make_samples(readings: [Reading], sorted: [Reading], samples: [S
   chunks_are_whole_draws(sorted)
   prove every i, sample in samples { is_mean_of_its_own(sample, readings) } by {
     prove identical(draws[i], sorted.filter(each => each.drawn == sample.drawn))
-    permutation_filter(sorted, readings, each => each.drawn == sample.drawn)
-    chunk_makes_sample(readings, draws[i], sample)
   }
-
-  prove every i, own in draws { samples[i].drawn == own[0].drawn }
-  prove every reading in sorted { samples.any(sample => sample.drawn == reading.drawn) }
-  permutation_all(readings, sorted, reading => samples.any(sample => sample.drawn == reading.drawn))
 }
