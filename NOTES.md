@@ -13,6 +13,8 @@
 - **Is an excess sized by its own round, or by the finished recipe?** By its own round, as the logs have
   no recipe. If too much blue stands in for black that's still to come, only part of it is marked, and
   the yellow that later takes it all back counts as needed. So hours lost can be too few.
+- **Can two batches be in one mixer at once?** Such logs aren't refused. Each batch's hours are counted
+  by themselves, so rule 6 is about a batch's hours and not a mixer's.
 
 ## Rules that must always hold
 1. A reading belongs to the moment its sample was drawn, however late it was measured.

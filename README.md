@@ -51,21 +51,40 @@ CIELAB's. ΔE is the straight distance from the target, and a batch passes when 
 [NOTES.md](NOTES.md) has the finer rules.
 
 ## How sure it is
-**Proved,** for every batch once its logs have been read:
-- Each addition is in exactly one round, and each sample ends exactly one.
-- A sample contains just the additions dispensed before it was drawn, whenever it was measured.
-- A reading is only trusted after the required stirring since the latest addition, and every lesson's
-  change of color is between two trusted readings. Adding up the mixer's running time, and a lesson's
-  doses, is only tested.
-- An undo always points to an earlier round of its batch that is marked as an overshoot.
-- A batch's rounds don't overlap, they lie within its time in the mixer, and none loses more time than
-  it took.
+**Proved,** for every run that gives a report, with where each proof stops:
+- **Grams.** Each dispenser row above 0 g is in exactly one round of its own batch, with its time,
+  colorant and grams, and the rounds hold nothing else. A batch's row of the summary gives their sum.
+- **Readings.** Each laboratory row belongs to its batch's sample with that `drawn` time, and a sample
+  is made of no other rows. Each sample ends exactly one round, and contains just the additions
+  dispensed before it was drawn, whenever it was measured. This proof and the last start from parsed
+  rows. Parsing CSV and times, and the arithmetic of a mean, are only tested.
+- **Stirring.** A sample is trusted just when the mixer ran for the required time since the latest
+  addition, or else the loading, counted microsecond by microsecond. Otherwise it's premature. Turning
+  the mixer's rows into a batch's ticket, its runs and its times of loading and unloading is only tested.
+- **Lessons.** There's exactly one from each trusted sample to the next, with just the additions made
+  between them. Each that has any goes to the fit once, with each colorant's total grams per kilogram,
+  and a known effect is the fit's estimate for that colorant. Subtracting colors, the fit itself and
+  which effects it leaves unknown are only tested.
+- **Premature samples teach nothing.** Whatever they read, and however late any sample was measured,
+  the same effects are learned.
+- **Undos.** An undo always points to an earlier round of its batch that is marked as an overshoot.
+  Which rounds count as overshoots, undos or avoidable is only tested.
+- **Hours.** A batch's rounds don't overlap, and none loses more time than it took. A batch loses no
+  more than its time in the mixer, which runs to its latest addition or sample if it isn't unloaded.
+  The total at the end of the report counts each round's loss once, and the causes' totals add up to
+  it. Writing a number as grams or hours, laying out the summary's rows and the causes' lines, and the
+  rest of the report's text are only tested. Each figure is rounded by itself.
 
-**Checked at run time:** every row is well formed and falls within its batch's time in the mixer, and
-a batch's additions and samples are in order of time before they're split into rounds.
+**Checked at run time:** every row is well formed and falls within its batch's time in the mixer. A
+batch's additions and samples are in order of time, and its mixer's runs don't overlap.
 
-**Only tested:** reading the logs, the fit and which effects it leaves unknown, which rounds count as
-overshoots, undos or avoidable, the totals and the report's text. Besides examples, a simulated plant
-checks the rounds, effects and marks against what really happened, and that the order of the rows,
-the laboratory's delays and premature readings change no conclusion. A script runs 50,000 batches,
-which take about a second and 170 MB.
+**Only tested,** besides what's named above: that good logs are accepted, that damaged ones cause no
+panic, that the order of the rows changes nothing, and the command's files and exit codes.
+- A simulated plant checks the rounds, the stirring and the effects against what really happened.
+- It also makes known mistakes with eight colorants, in thirteen plans of tinting and mending, and
+  checks each round's overshoots and their size, its undos and its lost time. Where an excess does part
+  of another colorant's work, it only checks the marks up to the overshoot (see NOTES.md). Nor does it
+  check whether white counts as undoing red or green while the batch is off in a second way.
+- Which effects the fit leaves unknown is compared with exact arithmetic, on all small sets of three
+  lessons and three colorants.
+- A script runs 50,000 batches, which take about a second and 170 MB.
