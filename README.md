@@ -56,7 +56,7 @@ CIELAB's. ΔE is the straight distance from the target, and a batch passes when 
   colorant and grams, and the rounds hold nothing else. A batch's row of the summary gives their sum.
 - **Readings.** Each laboratory row belongs to its batch's sample with that `drawn` time, and a sample
   is made of no other rows. Each sample ends exactly one round, and contains just the additions
-  dispensed before it was drawn, whenever it was measured. This proof and the last start from parsed
+  dispensed before it was drawn, whenever it was measured. These two proofs start from parsed
   rows. Parsing CSV and times, and the arithmetic of a mean, are only tested.
 - **Stirring.** A sample is trusted just when the mixer ran for the required time since the latest
   addition, or else the loading, counted microsecond by microsecond. Otherwise it's premature. Turning

@@ -63,6 +63,12 @@ fn learn_from(taught: [Lesson], names: [Text]) -> Effects {
     }
   }
 
+  // No colorant is left out, and one is unseen just when it has no unknown in the equations.
+  claim every name in names {
+    result.colorants.get(name) is some(effect)
+      and (effect.knowledge is :unseen) == not posed.unknowns.has(name)
+  }
+
   problem = Problem(taught)
   solution = fit.solve(problem.unknowns.size, problem.equations)
   var colorants = Map<Text, Effect>()

@@ -14,6 +14,12 @@ pub data Repair { overshoot_round: Int, undoing: List<Push>, is_whole_round: Boo
 pub data Verdict { miss: Color?, overshoots: List<Overshoot>, repair: Repair? }
 
 pub fn judge(ticket: Ticket, history: [Round], learned: Effects) -> List<Verdict> {
+  // Each round has a verdict, and one with a trusted reading is judged by that reading.
+  claim result.size == history.size
+  claim every i, round in history {
+    if round.trusted_color() is some(color) { identical(result[i].miss, some(ticket.miss(color))) }
+  }
+
   // A repair always points to an earlier round that is marked as an overshoot.
   claim every i, verdict in result {
     if verdict.repair is some(repair) {
@@ -60,17 +66,29 @@ fn repair_in(ticket: Ticket, round: Round, pushes: [Push], detour: Detour) -> Re
   Repair { overshoot_round: detour.round, undoing, is_whole_round }
 }
 
+spec fn keeps_readings(misses: [Color?], ticket: Ticket, history: [Round]) -> Bool {
+  misses.size == history.size and every i, round in history {
+    if round.trusted_color() is some(color) { identical(misses[i], some(ticket.miss(color))) }
+  }
+}
+
 // A round with no trusted reading gets an estimate from the round before it, or else the one after.
 fn settled_misses(ticket: Ticket, history: [Round], learned: Effects) -> List<Color?> {
+  claim keeps_readings(result, ticket, history)
+
   var misses = history.map(round => round.trusted_color().map(color => ticket.miss(color)))
   changes = history.map(round => expected_change(ticket, round, learned))
   for i in 1..history.size {
+    invariant keeps_readings(misses, ticket, history)
+
     if misses[i] is none and misses[i - 1] is some(before) and changes[i] is some(change) {
       misses[i] = before.plus(change)
     }
   }
 
   for i in reverse 1..history.size {
+    invariant keeps_readings(misses, ticket, history)
+
     if misses[i - 1] is none and misses[i] is some(after) and changes[i] is some(change) {
       misses[i - 1] = after.minus(change)
     }
