@@ -13,10 +13,8 @@ proof fn rounds_between(history: [Round], from: Int, to: Int, start: Moment, end
   )
 
   earlier = history[..from + 1].flat_map(round => round.additions)
-  between = history[from + 1..to + 1].flat_map(round => round.additions)
   later = history[to + 1..].flat_map(round => round.additions)
   filter_none(earlier, addition => start <= addition.at < end)
-  filter_all(between, addition => start <= addition.at < end)
   filter_none(later, addition => start <= addition.at < end)
 }
 
