@@ -68,6 +68,18 @@ test "a premature reading is replaced by an estimate, from either side" (wild: i
   expect judged(additions, samples[1..2]).all(verdict => verdict.miss is none)
 }
 
+test "a trusted sample of the same paint overrules the estimate for a premature one" {
+  (untinted, streaky) = (draw(10, lab(55.0, 0.0, 0.0)), draw(22, lab(53.0, 0.0, 0.0)))
+
+  // This black is weaker than usual, so 620 g was just right.
+  expect marks([add(20, "black", 620)], [untinted, streaky, draw(40)]) == ["", "", ""]
+
+  // This one is stronger, so 500 g was too much.
+  shots = [add(20, "black", 500), add(50, "white", 150)]
+  expect marks(shots, [untinted, streaky, draw(40, lab(48.5, 0.0, 0.0)), draw(70)])
+    == ["", "black 30% over", "", "white undoes 1, repair"]
+}
+
 test "additions that take an overshoot back only undo it, however many rounds they take" {
   additions = [add(1, "black", 900), add(21, "white", 200), add(41, "white", 200)]
   samples = [draw(20, lab(46.0, 0.0, 0.0)), draw(40, lab(48.0, 0.0, 0.0)), draw(60)]
