@@ -1,3 +1,4 @@
+import random
 import ./batches { Addition, Sample }
 import ./fixtures { add, batch_of, draw, lab, palette }
 
@@ -78,6 +79,42 @@ test "a trusted sample of the same paint overrules the estimate for a premature 
   shots = [add(20, "black", 500), add(50, "white", 150)]
   expect marks(shots, [untinted, streaky, draw(40, lab(48.5, 0.0, 0.0)), draw(70)])
     == ["", "black 30% over", "", "white undoes 1, repair"]
+}
+
+// The black is up to 30% off its usual strength, and each round may or may not add some.
+test "a round's color is only in doubt by what separates it from the nearest trusted reading" (
+  seed: u64,
+) {
+  var rng = random.new(seed)
+  strength = 0.7 + 0.6 * rng.float()
+  var shots = List<Addition>(), samples = List<Sample>(), total = 0
+  var totals = List<Int>(), trusted_totals = List<Int>()
+  for hour in 0..rng.between(1, 8) {
+    if rng.chance(0.7) {
+      grams = rng.between(1, 1000)
+      shots.push(add(hour * 60, "black", grams))
+      total += grams
+      for early in 0..rng.between(1, 3) {
+        samples.push(draw(hour * 60 + 1 + early, lab(99.0, 0.0, 0.0)))
+        totals.push(total)
+      }
+    }
+
+    if rng.chance(0.4) {
+      samples.push(draw(hour * 60 + 30, lab(50.0 - strength * F64(total) / 100.0, 0.0, 0.0)))
+      totals.push(total)
+      trusted_totals.push(total)
+    }
+  }
+
+  for i, verdict in judged(shots, samples) {
+    expect (verdict.miss is none) == trusted_totals.is_empty()
+    miss = verdict.miss else continue
+    error = (miss.l + strength * F64(totals[i]) / 100.0).abs()
+    for trusted in trusted_totals {
+      expect error <= ((strength - 1.0) * F64(totals[i] - trusted) / 100.0).abs() + 1.0e-9
+    }
+  }
 }
 
 test "additions that take an overshoot back only undo it, however many rounds they take" {
