@@ -51,8 +51,9 @@
 - A colorant with an unknown effect is never marked. Others in its round still can be.
 
 ### Marks and hours
-- A round with no trusted reading is judged by an estimate, from a neighboring round and the effects.
-  If there's none, it has no overshoot, and later rounds aren't blamed on earlier overshoots.
+- A round with no trusted reading is judged by an estimate, from the effects and the trusted reading
+  before or after it that has less tinting in between. If there's no estimate, it has no overshoot,
+  and later rounds aren't blamed on earlier overshoots.
 - A colorant overshoots if its excess moved the color by more than half the tolerance. The round's
   whole excess also has to be above the tolerance, or to have made the miss a tenth of it worse.
 - While an earlier excess is in the paint, a colorant is only blamed for what's too much both with

@@ -72,25 +72,34 @@ spec fn keeps_readings(misses: [Color?], ticket: Ticket, history: [Round]) -> Bo
   }
 }
 
-// A round with no trusted reading gets an estimate from the round before it, or else the one after.
+// A round with no trusted reading gets an estimate from the one before it or the one after,
+// whichever has less tinting in between, since a batch's colorants may be off their usual strength.
 fn settled_misses(ticket: Ticket, history: [Round], learned: Effects) -> List<Color?> {
   claim keeps_readings(result, ticket, history)
 
   var misses = history.map(round => round.trusted_color().map(color => ticket.miss(color)))
   changes = history.map(round => expected_change(ticket, round, learned))
+
+  // How much predicted change each miss rests on, in ΔE.
+  var doubts = List.filled(history.size, 0.0)
   for i in 1..history.size {
     invariant keeps_readings(misses, ticket, history)
 
     if misses[i] is none and misses[i - 1] is some(before) and changes[i] is some(change) {
       misses[i] = before.plus(change)
+      doubts[i] = doubts[i - 1] + change.length()
     }
   }
 
   for i in reverse 1..history.size {
     invariant keeps_readings(misses, ticket, history)
 
-    if misses[i - 1] is none and misses[i] is some(after) and changes[i] is some(change) {
+    if history[i - 1].trusted_color() is not none { continue }
+    (some(after), some(change)) = (misses[i], changes[i]) else continue
+    doubt = doubts[i] + change.length()
+    if misses[i - 1] is none or doubt < doubts[i - 1] {
       misses[i - 1] = after.minus(change)
+      doubts[i - 1] = doubt
     }
   }
 
