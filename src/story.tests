@@ -29,6 +29,13 @@ test "a story has each addition and sample, in the batch's own time zone" {
     """
 }
 
+test "an undo names the overshoot that it worked against, though another came after it" {
+  shots = [add(1, "black", 800), add(21, "red", 800), add(41, "white", 400)]
+  samples = [draw(20, lab(46.0, -4.0, 0.0)), draw(40, lab(46.0, 4.0, 0.0))]
+  expect told(batch_of(shots, samples)).lines().filter(line => line.contains("UNDO"))
+    == ["    UNDO: the 400 g of white only worked against round 1's overshoot"]
+}
+
 test "only a trusted last reading says how a batch ended" {
   expect told(batch_of([], [draw(10, lab(50.6, 0.8, 0.0))])).ends_with("mixer, within tolerance\n")
   expect told(batch_of([], [draw(10, lab(51.01, 0.0, 0.0))])).ends_with("out of tolerance\n")
