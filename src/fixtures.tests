@@ -43,7 +43,9 @@ pub fn palette() -> Effects {
     ("black", lab(-1.0, 0.0, 0.0)),
     ("white", lab(1.0, 0.0, 0.0)),
     ("red", lab(0.0, 1.0, 0.0)),
+    ("green", lab(0.0, -1.0, 0.0)),
     ("yellow", lab(0.0, 0.0, 1.0)),
+    ("cobalt", lab(0.0, 0.0, -1.0)),
     ("navy", lab(-0.8, 0.0, -0.6)),
   ]
 
