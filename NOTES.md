@@ -63,6 +63,8 @@
 - A batch would have had a use for a colorant if it would still have been out of tolerance, and some
   amount would have brought it closer by a tenth of the tolerance.
 - A round only mends an overshoot if all its colorants are undos, or if the batch would have passed by
-  then without the excess. An undo names the latest round that overshot.
+  then without the excess.
+- An undo is put down to the colorant whose remaining excess it works against most, and names the
+  latest round that overshot with that colorant.
 - An avoidable round loses all its time, less any stirring that the last needed round still lacked.
 - A batch's first round is never avoidable, and nor is sampling again after a trusted sample.

@@ -4,12 +4,28 @@ import ./batches { Ticket }
 import ./color { Color, no_change }
 import ./overshoots { Overshoot, Push, total_change, total_excess }
 
-// `miss` is the real batch's, and `miss_without` is the other batch's. `round` is the position of
-// the latest round that overshot.
-pub data Detour { round: Int, miss: Color, miss_without: Color }
+// What's left in the paint of one colorant's excess, and the position of the latest round that
+// overshot with it.
+pub data Excess { colorant: Text, round: Int, change: Color }
+
+// A push that only worked against the overshoot of the round at `overshoot_round`.
+pub data Undo { push: Push, overshoot_round: Int }
+
+// `miss` is the real batch's, and `miss_without` is the other batch's.
+pub data Detour { excesses: List<Excess>, miss: Color, miss_without: Color }
 
 pub fn Detour.begin(round: Int, miss: Color, found: [Overshoot]) -> Detour {
-  Detour { round, miss, miss_without: miss.minus(total_excess(found)) }
+  excesses = with_overshoots([], round, found)
+  Detour { excesses, miss, miss_without: miss.minus(total_excess(found)) }
+}
+
+fn with_overshoots(earlier: [Excess], round: Int, found: [Overshoot]) -> List<Excess> {
+  others = earlier.filter(excess => not found.any(each => each.push.colorant == excess.colorant))
+  others + found.map(each => {
+    colorant = each.push.colorant
+    left = earlier.first_where(excess => excess.colorant == colorant)?.change else no_change
+    Excess { colorant, round, change: left.plus(each.excess()) }
+  })
 }
 
 fn Detour.excess(self) -> Color { @miss.minus(@miss_without) }
@@ -25,9 +41,18 @@ fn helps(ticket: Ticket, push: Push, miss: Color) -> Bool {
 
 // A push only undoes the overshoot if it works against the excess, and the batch would have had no
 // use for it otherwise.
-pub fn Detour.is_only_undone_by(self, ticket: Ticket, push: Push) -> Bool {
+fn Detour.is_only_undone_by(self, ticket: Ticket, push: Push) -> Bool {
   is_wanted_anyway = not @would_have_passed(ticket) and helps(ticket, push, @miss_without)
   helps(ticket, push, @excess()) and helps(ticket, push, @miss) and not is_wanted_anyway
+}
+
+// Each undo is put down to the excess that it works against most.
+pub fn Detour.undos_among(self, ticket: Ticket, pushes: [Push]) -> List<Undo> {
+  pushes.filter(push => @is_only_undone_by(ticket, push)).map(push => {
+    opposed = @excesses.min_by(excess => excess.change.dot(push.change))
+      else panic("a detour begins with an overshoot")
+    Undo { push, overshoot_round: opposed.round }
+  })
 }
 
 // Follows both batches through a round that left the real one at `miss`, and returns the round's
@@ -40,7 +65,14 @@ pub fn Detour.advance(
   is_tinted: Bool,
   miss: Color,
 ) -> List<Overshoot> {
-  claim @round == if result.is_empty() { old @round } else { round }
+  // This round's overshoots are put down to it, and every other excess keeps its round.
+  claim every excess in @excesses {
+    if result.any(each => each.push.colorant == excess.colorant) {
+      excess.round == round
+    } else {
+      (old @excesses).any(was => was.colorant == excess.colorant and was.round == excess.round)
+    }
+  }
 
   earlier_excess = @excess()
   undoing = pushes.filter(push => @is_only_undone_by(ticket, push))
@@ -66,8 +98,17 @@ pub fn Detour.advance(
     @miss_without = @miss_without.minus(total_excess(shared))
   }
 
-  if not found.is_empty() { @round = round }
+  left = parts_left(ticket, @excesses, @excess().minus(total_excess(found)))
+  @excesses = with_overshoots(left, round, found)
   found
+}
+
+// Cuts the excesses down to the parts that best account for `whole`.
+fn parts_left(ticket: Ticket, excesses: [Excess], whole: Color) -> List<Excess> {
+  shares = overshoots.shares_to_leave_out(ticket, excesses.map(excess => excess.change), whole)
+  List.filled_by(excesses.size, i => {
+    Excess { ..excesses[i], change: excesses[i].change.times(shares[i]) }
+  })
 }
 
 // Returns as much of `whole` as `color` has in it, from none to all.

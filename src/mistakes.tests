@@ -119,8 +119,8 @@ fn Plant.follow(edit self, batch: Int, plan: Plan, rounds: [List<Shot>]) {
   }
 }
 
-// What's said of one round. `undoes` is the round whose overshoot the undos worked against.
-data Marks { overshot: List<Text>, undoing: List<Text>, undoes: Int?, lost: Duration }
+// What's said of one round. An undo comes with the round whose overshoot it worked against.
+data Marks { overshot: List<Text>, undoing: List<(Text, Int?)>, lost: Duration }
 
 fn names_for(purpose: Purpose, shots: [Shot]) -> List<Text> {
   Colorant.all
@@ -133,12 +133,10 @@ fn true_marks(plan: Plan, rounds: [List<Shot>]) -> List<Marks> {
   // The 5 minutes of stirring that a premature sample lacked would have been needed anyway.
   wasted = if plan is :badly_stirred { 55m } else { 1h }
   List.filled_by(rounds.size, i => {
-    undoing = names_for(:antidote, rounds[i])
     latest = rounds[..i].find_last_where(shots => shots.any(shot => shot.purpose is :excess))
     Marks {
       overshot: names_for(:excess, rounds[i]),
-      undoing,
-      undoes: if undoing.is_empty() { none } else { latest },
+      undoing: names_for(:antidote, rounds[i]).map(name => (name, latest)),
       lost: if rounds[i].any(shot => shot.purpose is :recipe) { 0s } else { wasted },
     }
   })
@@ -147,12 +145,12 @@ fn true_marks(plan: Plan, rounds: [List<Shot>]) -> List<Marks> {
 fn marks_in(review: Review) -> List<Marks> {
   List.filled_by(review.rounds.size, i => {
     verdict = review.verdicts[i]
-    undoing =
-      verdict.repair.map(repair => repair.undoing.map(push => push.colorant).sorted()) else []
+    undos = verdict.repair?.undoing else []
     Marks {
       overshot: verdict.overshoots.map(each => each.push.colorant).sorted(),
-      undoing,
-      undoes: if undoing.is_empty() { none } else { verdict.repair?.overshoot_round },
+      undoing: undos
+        .sorted_by(undo => undo.push.colorant[..])
+        .map(undo => (undo.push.colorant, some(undo.overshoot_round))),
       lost: review.losses[i]?.time else 0s,
     }
   })
@@ -204,7 +202,7 @@ fn darkening_cases(plan: Plan) -> List<Case> {
 // tenth of the tolerance, which is just where an undo begins to be marked.
 fn without_borderline(case: Case, marks: [Marks]) -> List<Marks> {
   if not (case.plan.is_interleaved and case.culprit is :red | :green) { return marks }
-  marks.map(each => Marks { ..each, undoing: each.undoing.filter(name => name != "white") })
+  marks.map(each => Marks { ..each, undoing: each.undoing.filter(((name, _)) => name != "white") })
 }
 
 fn true_share(colorant: Str, shots: [Shot]) -> F64 {

@@ -27,9 +27,11 @@ pub fn total_change(pushes: [Push]) -> Color {
   total
 }
 
+pub fn Overshoot.excess(self) -> Color { @push.change.times(@share) }
+
 pub fn total_excess(overshoots: [Overshoot]) -> Color {
   var total = no_change
-  for each in overshoots { total = total.plus(each.push.change.times(each.share)) }
+  for each in overshoots { total = total.plus(each.excess()) }
   total
 }
 
@@ -38,7 +40,7 @@ pub fn total_excess(overshoots: [Overshoot]) -> Color {
 pub fn find(ticket: Ticket, pushes: [Push], miss: Color) -> List<Overshoot> {
   if ticket.allows(miss) { return [] }
   var found = List<Overshoot>()
-  for i, share in shares_to_leave_out(ticket, pushes, miss) {
+  for i, share in shares_to_leave_out(ticket, pushes.map(push => push.change), miss) {
     if share * pushes[i].change.length() > ticket.tolerance / 2.0 {
       found.push(Overshoot { push: pushes[i], share })
     }
@@ -50,7 +52,7 @@ pub fn find(ticket: Ticket, pushes: [Push], miss: Color) -> List<Overshoot> {
 
 // Cuts each suspected overshoot down to the part of its excess that was too much given this miss.
 pub fn confirm(ticket: Ticket, suspected: [Overshoot], miss: Color) -> List<Overshoot> {
-  excesses = suspected.map(each => Push { ..each.push, change: each.push.change.times(each.share) })
+  excesses = suspected.map(each => Push { ..each.push, change: each.excess() })
   confirmed = find(ticket, excesses, miss)
   suspected.filter_map(each => {
     kept = try confirmed.first_where(other => other.push.colorant == each.push.colorant)
@@ -60,11 +62,12 @@ pub fn confirm(ticket: Ticket, suspected: [Overshoot], miss: Color) -> List<Over
 
 // Keeps adjusting whichever share brings the color closest, so that the blame falls on few
 // colorants.
-fn shares_to_leave_out(ticket: Ticket, pushes: [Push], miss: Color) -> List<F64> {
-  var shares = List.filled(pushes.size, 0.0), left = miss
+pub fn shares_to_leave_out(ticket: Ticket, changes: [Color], miss: Color) -> List<F64> {
+  var shares = List.filled(changes.size, 0.0), left = miss
   loop {
-    trials = List.filled_by(pushes.size, i => {
-      change = pushes[i].change
+    trials = List.filled_by(changes.size, i => {
+      change = changes[i]
+      if change.dot(change) == 0.0 { return (0.0, left) }
       share = (shares[i] + left.dot(change) / change.dot(change)).clamp(0.0, 1.0)
       (share, left.minus(change.times(share - shares[i])))
     })

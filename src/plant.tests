@@ -221,7 +221,7 @@ test "despite noisy readings, just the careless batches overshoot, undo it and l
     undoing = review.verdicts.filter_map(each => each.repair).flat_map(repair => repair.undoing)
     if batch % 2 == 1 {
       expect overshot == ["", "", "black", ""]
-      expect undoing.map(push => push.colorant) == ["white"] and review.time_lost() == 1h
+      expect undoing.map(undo => undo.push.colorant) == ["white"] and review.time_lost() == 1h
     } else {
       expect overshot == ["", "", ""] and undoing.is_empty() and review.time_lost() == 0s
     }

@@ -83,9 +83,9 @@ fn findings(round: Round, verdict: Verdict, learned: Effects) -> List<Text> {
   }
 
   if verdict.repair is some(repair) {
-    for push in repair.undoing {
-      added = "the {grams_text(push.grams)} of {push.colorant}"
-      lines.push("UNDO: {added} only worked against round {repair.overshoot_round + 1}'s overshoot")
+    for undo in repair.undoing {
+      added = "the {grams_text(undo.push.grams)} of {undo.push.colorant}"
+      lines.push("UNDO: {added} only worked against round {undo.overshoot_round + 1}'s overshoot")
     }
   }
 

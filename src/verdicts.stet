@@ -1,17 +1,21 @@
 // Judges each round of a batch by the colorants' effects.
 import ./batches { Ticket, by_colorant }
 import ./color { Color }
-import ./detours { Detour }
+import ./detours { Detour, Undo }
 import ./effects { Effects }
 import ./overshoots { Overshoot, Push, pushes_of, total_change }
 import ./rounds { Round }
 
-// The colorants of a round that only undid the overshoot of the round at `overshoot_round`.
-// `is_whole_round` says that without that overshoot, nothing would have been added in this one.
-pub data Repair { overshoot_round: Int, undoing: List<Push>, is_whole_round: Bool }
+// The colorants of a round that only undid an earlier overshoot. `is_whole_round` says that had the
+// batch not overshot, nothing would have been added in this round.
+pub data Repair { undoing: List<Undo>, is_whole_round: Bool }
 
 // `miss` is how far from the target the round left the paint, once well stirred, if that's known.
 pub data Verdict { miss: Color?, overshoots: List<Overshoot>, repair: Repair? }
+
+spec fn has_overshot(verdicts: [Verdict], round: Int) -> Bool {
+  0 <= round < verdicts.size and not verdicts[round].overshoots.is_empty()
+}
 
 pub fn judge(ticket: Ticket, history: [Round], learned: Effects) -> List<Verdict> {
   // Each round has a verdict, and one with a trusted reading is judged by that reading.
@@ -20,10 +24,13 @@ pub fn judge(ticket: Ticket, history: [Round], learned: Effects) -> List<Verdict
     if round.trusted_color() is some(color) { identical(result[i].miss, some(ticket.miss(color))) }
   }
 
-  // A repair always points to an earlier round that is marked as an overshoot.
+  // A repair always follows an overshoot, and an undo points to an earlier round that's marked as
+  // one.
   claim every i, verdict in result {
     if verdict.repair is some(repair) {
-      0 <= repair.overshoot_round < i and not result[repair.overshoot_round].overshoots.is_empty()
+      (any k in 0..i { has_overshot(result, k) }) and every undo in repair.undoing {
+        undo.overshoot_round < i and has_overshot(result, undo.overshoot_round)
+      }
     }
   }
 
@@ -31,7 +38,7 @@ pub fn judge(ticket: Ticket, history: [Round], learned: Effects) -> List<Verdict
   var detour: Detour? = none
   for i, miss in settled_misses(ticket, history, learned) {
     invariant if detour is some(open) {
-      0 <= open.round < i and not verdicts[open.round].overshoots.is_empty()
+      open.excesses.size > 0 and open.excesses.all(excess => has_overshot(verdicts, excess.round))
     }
 
     round = history[i]
@@ -59,11 +66,11 @@ pub fn judge(ticket: Ticket, history: [Round], learned: Effects) -> List<Verdict
 
 fn repair_in(ticket: Ticket, round: Round, pushes: [Push], detour: Detour) -> Repair? {
   if round.additions.is_empty() { return none }
-  undoing = pushes.filter(push => detour.is_only_undone_by(ticket, push))
+  undoing = detour.undos_among(ticket, pushes)
   is_whole_round =
     detour.would_have_passed(ticket) or undoing.size == by_colorant(round.additions).size
   if undoing.is_empty() and not is_whole_round { return none }
-  Repair { overshoot_round: detour.round, undoing, is_whole_round }
+  Repair { undoing, is_whole_round }
 }
 
 spec fn keeps_readings(misses: [Color?], ticket: Ticket, history: [Round]) -> Bool {

@@ -14,7 +14,7 @@ fn marks(additions: [Addition], samples: [Sample]) -> List<Text> {
       verdict.overshoots.map(each => "{each.push.colorant} {(each.share * 100.0).round()}% over")
     var undone = List<Text>()
     if verdict.repair is some(repair) {
-      undone = repair.undoing.map(push => "{push.colorant} undoes {repair.overshoot_round}")
+      undone = repair.undoing.map(undo => "{undo.push.colorant} undoes {undo.overshoot_round}")
       if repair.is_whole_round { undone.push("repair") }
     }
 
@@ -157,7 +157,7 @@ test "an excess is sized by its own round, so what mends the rest was needed any
     add(42, "yellow", 300),
   ]
   samples = [draw(20, lab(49.0, 0.0, -3.0)), draw(40, lab(46.0, 0.0, -3.0)), draw(60)]
-  expect marks(shots, samples) == ["navy 26% over", "black 64% over", "white undoes 1"]
+  expect marks(shots, samples) == ["navy 26% over", "black 64% over", "white undoes 0"]
 }
 
 test "lightening a base that came in dark undoes nothing" {
@@ -197,6 +197,25 @@ test "once an overshoot is mended, later additions don't undo it" {
   additions = [add(1, "black", 600), add(21, "white", 300), add(61, "white", 200)]
   samples = [draw(20, lab(47.0, 0.0, 0.0)), draw(40), draw(60, lab(48.0, 0.0, 0.0)), draw(80)]
   expect marks(additions, samples) == ["black 50% over", "white undoes 0, repair", "", ""]
+}
+
+test "an undo doesn't name an overshoot that's been mended already" {
+  shots = [
+    add(1, "black", 900),
+    add(21, "red", 300),
+    add(41, "white", 900),
+    add(61, "navy", 500),
+    add(81, "white", 400),
+  ]
+
+  samples = [
+    draw(20, lab(41.0, 0.0, 0.0)),
+    draw(40, lab(41.0, 3.0, 0.0)),
+    draw(60, lab(50.0, 3.0, 0.0)),
+    draw(80, lab(46.0, 3.0, -3.0)),
+  ]
+
+  expect marks(shots, samples).last() == "white undoes 3, repair"
 }
 
 test "an undo that was never sampled is still an undo" {
