@@ -148,6 +148,18 @@ test "white isn't an undo if the batch needed it with any amount of navy" {
   expect marks(additions, [draw(20, lab(46.0, 0.0, 0.0)), draw(40)]) == ["navy 32% over", ""]
 }
 
+test "an undo is an undo even if another colorant is still far short" {
+  additions = [add(1, "black", 520), add(21, "white", 120)]
+  samples = [draw(20, lab(48.8, -8.0, 0.0)), draw(40, lab(50.0, -8.0, 0.0))]
+  expect marks(additions, samples) == ["black 23% over", "white undoes 0, repair"]
+}
+
+test "white that was needed isn't an undo even if another colorant is still far short" {
+  additions = [add(1, "navy", 1000), add(21, "white", 400)]
+  samples = [draw(20, lab(46.0, -12.0, 0.0)), draw(40, lab(50.0, -12.0, 0.0))]
+  expect marks(additions, samples) == ["navy 32% over", ""]
+}
+
 // With all the black in, 500 g of the navy turns out too much. Only 260 g was at the time.
 test "an excess is sized by its own round, so what mends the rest was needed anyway" {
   shots = [
