@@ -14,7 +14,11 @@ fn is_mark(line: Str) -> Bool {
   ["Round", "UNDO", "OVERSHOOT", "AVOIDABLE"].any(word => line.starts_with(word))
 }
 
-fn some_grams(edit rng: random.Rng) -> Int { rng.between(200, 600) }
+// From just outside the tolerance to thirty times it, with as many small amounts as large ones.
+fn some_grams(edit rng: random.Rng) -> Int {
+  most = [200, 600, 3000][rng.below(3)]
+  rng.between(101, most)
+}
 
 test "the story marks each overshoot, and each undo with the overshoot that it undid" (seed: u64) {
   var rng = random.new(seed)
