@@ -58,10 +58,13 @@
   whole excess also has to be above the tolerance, or to have made the miss a tenth of it worse.
 - While an earlier excess is in the paint, a colorant is only blamed for what's too much both with
   that excess and without it.
-- A colorant works against an overshoot if some amount of it would shrink the excess, and some amount
-  the miss, by a tenth of the tolerance. One that only cancels an undo's side effect isn't marked.
-- A batch would have had a use for a colorant if it would still have been out of tolerance, and some
-  amount would have brought it closer by a tenth of the tolerance.
+- A colorant helps a miss if the best amount of it would shrink the miss by a tenth of the tolerance,
+  or move the color by more than half the tolerance.
+- A colorant works against an overshoot if it helps the miss, and some amount of it would shrink the
+  whole excess, or one colorant's, by a tenth of the tolerance. One that only cancels the side effect of
+  an undo in its own round isn't marked.
+- A batch would have had a use for a colorant if it would still have been out of tolerance, and the
+  colorant would have helped.
 - A round only mends an overshoot if all its colorants are undos, or if the batch would have passed by
   then without the excess.
 - An undo is put down to the colorant whose remaining excess it works against most, and names the

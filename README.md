@@ -83,8 +83,9 @@ panic, that the order of the rows changes nothing, and the command's files and e
 - A simulated plant checks the rounds, the stirring and the effects against what really happened.
 - It also makes known mistakes with eight colorants, in thirteen plans of tinting and mending, and
   checks each round's overshoots and their size, its undos and its lost time. Where an excess does part
-  of another colorant's work, it only checks the marks up to the overshoot (see NOTES.md). Nor does it
-  check whether white counts as undoing red or green while the batch is off in a second way.
+  of another colorant's work, it only checks the marks up to the overshoot (see NOTES.md).
+- Batches with several overshoots in the paint at once, from 1 to 30 times the tolerance, check each
+  mark in the story and the round that each undo names.
 - Which effects the fit leaves unknown is compared with exact arithmetic, on all small sets of three
   lessons and three colorants.
 - A script runs 50,000 batches, which take about a second and 170 MB.

@@ -33,17 +33,29 @@ fn Detour.excess(self) -> Color { @miss.minus(@miss_without) }
 // Says whether the batch would be finished by now, had it not overshot.
 pub fn Detour.would_have_passed(self, ticket: Ticket) -> Bool { ticket.allows(@miss_without) }
 
-// A colorant helps if some amount of it would bring the color closer to the target.
+// Returns the change that the best amount of the push's colorant would make to this miss.
+fn best_correction(push: Push, miss: Color) -> Color {
+  push.change.times(max(-miss.dot(push.change) / push.change.dot(push.change), 0.0))
+}
+
+// Says whether some amount of the colorant would make the miss noticeably smaller.
+fn shrinks(ticket: Ticket, push: Push, miss: Color) -> Bool {
+  ticket.is_closer(miss.plus(best_correction(push, miss)), miss)
+}
+
+// A colorant's own part of a miss counts too, as ΔE hardly shows it beside a large miss in another
+// direction.
 fn helps(ticket: Ticket, push: Push, miss: Color) -> Bool {
-  amount = max(-miss.dot(push.change) / push.change.dot(push.change), 0.0)
-  ticket.is_closer(miss.plus(push.change.times(amount)), miss)
+  shrinks(ticket, push, miss) or best_correction(push, miss).length() > ticket.tolerance / 2.0
 }
 
 // A push only undoes the overshoot if it works against the excess, and the batch would have had no
 // use for it otherwise.
 fn Detour.is_only_undone_by(self, ticket: Ticket, push: Push) -> Bool {
+  is_opposed = shrinks(ticket, push, @excess())
+    or @excesses.any(excess => shrinks(ticket, push, excess.change))
   is_wanted_anyway = not @would_have_passed(ticket) and helps(ticket, push, @miss_without)
-  helps(ticket, push, @excess()) and helps(ticket, push, @miss) and not is_wanted_anyway
+  is_opposed and helps(ticket, push, @miss) and not is_wanted_anyway
 }
 
 // Each undo is put down to the excess that it works against most.

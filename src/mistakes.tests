@@ -198,13 +198,6 @@ fn darkening_cases(plan: Plan) -> List<Case> {
   [Colorant.red, :yellow, :blue, :green].map(culprit => Case { plan, culprit, partner: :black })
 }
 
-// White does little against red or green. If the batch is off in a second way too, it gains about a
-// tenth of the tolerance, which is just where an undo begins to be marked.
-fn without_borderline(case: Case, marks: [Marks]) -> List<Marks> {
-  if not (case.plan.is_interleaved and case.culprit is :red | :green) { return marks }
-  marks.map(each => Marks { ..each, undoing: each.undoing.filter(((name, _)) => name != "white") })
-}
-
 fn true_share(colorant: Str, shots: [Shot]) -> F64 {
   own = shots.filter(shot => shot.colorant.name == colorant)
   excess = own.filter(shot => shot.purpose is :excess)
@@ -214,8 +207,7 @@ fn true_share(colorant: Str, shots: [Shot]) -> F64 {
 test "each round's overshoots, undos and lost time are what really happened" (seed: u64) {
   for trial in run(seed, clear_cases()) {
     case = trial.case
-    found = without_borderline(case, marks_in(trial.review))
-    expect (case, found) == (case, without_borderline(case, true_marks(case.plan, trial.rounds)))
+    expect (case, marks_in(trial.review)) == (case, true_marks(case.plan, trial.rounds))
 
     // The amount that's said to be too much is right to within half the tolerance.
     for i, verdict in trial.review.verdicts {
