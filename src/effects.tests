@@ -43,6 +43,44 @@ test "colorants that were added together are told apart by another batch" {
   expect shown(learn([together, alone]), "blue") == "-1.00 -1.00 -5.00"
 }
 
+test "a large dose of a fixed recipe doesn't hide what small corrections taught" {
+  shots = [add(20, "black", 3000), add(21, "red", 3000), add(50, "black", 200), add(80, "red", 200)]
+  samples = [
+    draw(10, lab(82.0, -32.0, 0.0)),
+    draw(40, lab(52.0, -2.0, 0.0)),
+    draw(70, lab(50.0, -2.0, 0.0)),
+    draw(100),
+  ]
+
+  // The first sample is of the untinted base. With it, the recipe is a lesson too.
+  effects = learn([batch_of(shots, samples[each(1, 0)..])])
+  expect effects.of("black").map(effect => effect.l.to_fixed(3)) == "-1.000"
+  expect effects.of("red").map(effect => effect.a.to_fixed(3)) == "1.000"
+}
+
+test "a pair whose ratio is fixed but for rounding doesn't hide a third colorant" {
+  shots = [
+    add(20, "red", 100),
+    Addition { ..add(21, "yellow", 0), grams: 33.333 },
+    add(22, "black", 100),
+    add(50, "red", 50),
+    Addition { ..add(51, "yellow", 0), grams: 16.667 },
+    add(52, "black", 400),
+    add(80, "black", 300),
+  ]
+
+  samples = [
+    draw(10, lab(58.0, -1.5, -0.5)),
+    draw(40, lab(57.0, -0.5, -0.17)),
+    draw(70, lab(53.0, 0.0, 0.0)),
+    draw(100),
+  ]
+
+  effects = learn([batch_of(shots, samples)])
+  expect effects.of("black").map(effect => effect.l.to_fixed(3)) == "-1.000"
+  expect shown(effects, "red") == "entangled" and shown(effects, "yellow") == "entangled"
+}
+
 test "an effect that's lost in the scatter isn't used" {
   additions = [add(20, "red", 1), add(40, "red", 1)]
   samples = [draw(10), draw(30, lab(50.3, 0.0, 0.0)), draw(50, lab(50.1, 0.0, 0.0))]
