@@ -1,3 +1,4 @@
+import random
 import ./fixtures { lab }
 
 const truth = [lab(-4.0, 0.5, -1.0), lab(1.0, 6.0, 2.0), lab(0.5, -1.0, 7.0)]
@@ -31,6 +32,32 @@ test "unknowns that always come in the same proportion have no estimate" {
 
 test "the size of the amounts doesn't matter" {
   expect known([[1.0e-6, 0.0, 0.0], [0.0, 1.0e6, 0.0], [0.0, 0.0, 1.0]]) == [true, true, true]
+}
+
+// In the recipe, the first two unknowns keep their ratio, but for rounding or a little jitter.
+test "an unknown that comes alone is always estimated, and a pair that never parts never is" (
+  seed: u64,
+) {
+  var rng = random.new(seed), rows = List<[F64; 3]>()
+  (ratio, size) = (0.2 + rng.float(), [1.0, 10.0, 50.0][rng.below(3)])
+  jitter = [0.0, 1.0e-6, 1.0e-5, 1.0e-4, 1.0e-2][rng.below(5)]
+  for _ in 0..[1, 4, 300][rng.below(3)] {
+    amount = size * (1.0 + rng.float())
+    rows.push([amount, amount * ratio * (1.0 + jitter * rng.float()), size * (0.1 + rng.float())])
+  }
+
+  is_alone = [rng.chance(0.3), rng.chance(0.3), true]
+  for unknown in 0..3 {
+    var row = [0.0, 0.0, 0.0]
+    row[unknown] = 1.0 + rng.float()
+    if is_alone[unknown] { rows.push(row) }
+  }
+
+  is_parted = is_alone[0] or is_alone[1]
+  expect known(rows) == [is_parted, is_parted, true]
+  for unknown, estimate in solve_exact(rows).estimates {
+    if estimate is some(given) { expect given.value.minus(truth[unknown]).length() < 1.0e-3 }
+  }
 }
 
 test "equations that disagree give the mean and its standard error" {
