@@ -47,7 +47,9 @@
 - A dose is grams for each kilogram that was loaded. The colorant's own weight isn't counted.
 - What's added before a batch's first trusted sample teaches nothing, as no color is known before it.
 - An effect is unknown if the colorant is in no lesson, if its doses follow others' so closely that
-  its variance grows more than a hundredfold, or if its standard error is half its size or more.
+  its variance grows more than a hundredfold, or if its standard error is half its size or more. The
+  variance has to grow so both as the lessons stand, and when each set of colorants that were added
+  together counts the same, however large or frequent its lessons.
 - A colorant with an unknown effect is never marked. Others in its round still can be.
 
 ### Marks and hours

@@ -4,7 +4,7 @@ import ./color { Color, no_change }
 
 // The sum of `amount` times each unknown should be `change`. An unknown has at most one term.
 pub data Equation { terms: List<Term>, change: Color }
-pub data Term { unknown: Int, amount: F64 }
+pub data Term { unknown: Int, amount: F64 } where amount != 0.0
 
 // `error` is the standard error, as a length. It's none if no equation was left over to check by.
 pub data Estimate { value: Color, error: F64? }
@@ -13,53 +13,72 @@ pub data Estimate { value: Color, error: F64? }
 // equation typically misses.
 pub data Solution { estimates: List<Estimate?>, scatter: F64? }
 
-// A pivot below this is rounding error, and its column is a combination of earlier ones.
-const least_pivot = 1.0e-9
-
-// A column that has more than this share in such a combination is entangled with it.
-const least_share = 1.0e-6
+// A pivot below this is rounding error, and its column is a combination of earlier ones. Sweeping
+// with this in its place gives every unknown in the combination a huge variance.
+const least_pivot = 1.0e-12
 
 // An unknown whose amounts nearly follow others' has a variance many times what it would have
 // alone. Beyond this factor, its estimate is mostly noise.
 const most_variance_inflation = 100.0
 
-// The normal equations, scaled so that the matrix starts with ones on its diagonal.
-data System { matrix: List<List<F64>>, right: List<Color>, scales: List<F64> }
+// Beyond this factor, an unknown is open however the equations are weighted.
+const open_variance_inflation = 1.0e9
 
-// Every unknown has to have a nonzero amount in some equation.
+// The normal equations, scaled so that the matrix starts with ones on its diagonal. `rank` counts
+// the swept columns that weren't a combination of earlier ones.
+data System { matrix: List<List<F64>>, right: List<Color>, scales: List<F64>, rank: Int = 0 }
+
+// Every unknown has to have a term in some equation.
 pub fn solve(unknowns: Size, equations: [Equation]) -> Solution {
-  var system = system_of(unknowns, equations)
-  var swept = List.filled(unknowns, false)
-  for k in 0..unknowns {
-    if system.matrix[k][k] < least_pivot { continue }
-    system.sweep(k)
-    swept[k] = true
-  }
-
-  values = List.filled_by(unknowns, k => {
-    if swept[k] { system.right[k].times(1.0 / system.scales[k]) } else { no_change }
-  })
-
-  spare = equations.size - swept.count(each => each)
+  system = solved_system(unknowns, equations)
+  values = List.filled_by(unknowns, k => system.right[k].times(1.0 / system.scales[k]))
+  spare = equations.size - system.rank
   scatter = if spare > 0 {
     some((squared_misses(equations, values) / F64(spare)).sqrt())
   } else {
     none
   }
 
-  var estimates = List<Estimate?>()
-  for k, row in system.matrix {
-    is_entangled =
-      not swept[k] or (any j in 0..unknowns { not swept[j] and row[j].abs() > least_share })
-    if is_entangled or row[k] > most_variance_inflation {
-      estimates.push(none)
-    } else {
-      error = scatter.map(size => size * row[k].sqrt() / system.scales[k])
-      estimates.push(Estimate { value: values[k], error })
-    }
-  }
+  evened = solved_system(unknowns, evenly_weighted(equations))
+  estimates = List.filled_by(unknowns, k => {
+    (inflation, even_inflation) = (system.matrix[k][k], evened.matrix[k][k])
+    is_told_apart = min(inflation, even_inflation) <= most_variance_inflation
+      and max(inflation, even_inflation) <= open_variance_inflation
+    error = scatter.map(size => size * inflation.sqrt() / system.scales[k])
+    if is_told_apart { some(Estimate { value: values[k], error }) } else { none }
+  })
 
   Solution { estimates, scatter }
+}
+
+// Gives each set of unknowns the same weight, shared equally among its equations. Otherwise large
+// or frequent equations in one proportion would drown out the few that tell their unknowns apart.
+fn evenly_weighted(equations: [Equation]) -> List<Equation> {
+  sets = equations.map(equation => equation.terms.map(term => term.unknown).sorted())
+  var repeats = Map<List<Int>, Int>()
+  for set in sets { repeats.increment(set) }
+  List.filled_by(equations.size, i => {
+    equation = equations[i]
+    square = equation.terms.sum(term => term.amount * term.amount)
+    weight = 1.0 / (square * F64(repeats[sets[i]])).sqrt()
+    Equation {
+      terms: equation.terms.map(term => Term { ..term, amount: term.amount * weight }),
+      change: equation.change.times(weight),
+    }
+  })
+}
+
+// Afterward, the diagonal has the factor by which each unknown's variance is inflated.
+fn solved_system(unknowns: Size, equations: [Equation]) -> System {
+  var system = system_of(unknowns, equations)
+
+  // The smallest pivots come last, as they magnify the rounding errors in all that follow them.
+  var waiting = List.filled_by(unknowns, k => k)
+  while waiting.find_max_by(k => system.matrix[k][k]) is some(at) {
+    system.sweep(waiting.remove(at))
+  }
+
+  system
 }
 
 fn system_of(unknowns: Size, equations: [Equation]) -> System {
@@ -86,7 +105,8 @@ fn system_of(unknowns: Size, equations: [Equation]) -> System {
 
 // Solves for unknown k, and leaves the matrix's inverse in the rows and columns swept so far.
 fn System.sweep(edit self, k: Int) {
-  pivot = @matrix[k][k]
+  pivot = max(@matrix[k][k], least_pivot)
+  if pivot > least_pivot { @rank += 1 }
   @matrix[k][k] = 1.0
   pivot_row = @matrix[k].map(cell => cell / pivot)
   @matrix[k] = pivot_row

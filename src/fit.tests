@@ -9,6 +9,7 @@ fn solve_exact(rows: [[F64; 3]]) -> Solution {
   for row in rows {
     var terms = List<Term>(), change = no_change
     for unknown, amount in row {
+      if amount == 0.0 { continue }
       terms.push(Term { unknown, amount })
       change = change.plus(truth[unknown].times(amount))
     }
@@ -60,6 +61,22 @@ test "an unknown that comes alone is always estimated, and a pair that never par
   }
 }
 
+test "a nearly fixed ratio doesn't spoil an estimate when other unknowns are open too" {
+  rows: List<List<(Int, F64)>> = [
+    [(0, 1.40206), (1, 1.98207), (2, 0.2069)],
+    [(0, 1.65117), (1, 2.33423)],
+    [(0, 0.01536), (1, 0.02171), (3, 3.13369), (4, 3.42282)],
+  ]
+
+  equations = rows.map(row => Equation {
+    terms: row.map(((unknown, amount)) => Term { unknown, amount }),
+    change: lab(row.sum(((unknown, amount)) => F64(unknown) * amount), 0.0, 0.0),
+  })
+
+  expect solve(5, equations).estimates.map(each => each.map(given => given.value.l.to_fixed(3)))
+    == [none, none, "2.000", none, none]
+}
+
 test "equations that disagree give the mean and its standard error" {
   terms: List<Term> = [Term { unknown: 0, amount: 2.0 }]
   solution = solve(1, [2.0, 6.0].map(l => Equation { terms, change: lab(l, 0.0, 0.0) }))
@@ -101,15 +118,28 @@ fn is_open(unknown: Int, rows: [[Int; 3]]) -> Bool {
   }))
 }
 
-// Says whether the other two columns make an unknown's variance grow more than a hundredfold.
-fn is_inflated(unknown: Int, rows: [[Int; 3]]) -> Bool {
+// Says whether the other two columns make an unknown's variance grow more than a hundredfold, when
+// each row's weight is one over its divisor.
+fn is_inflated(unknown: Int, rows: [[Int; 3]], divisors: [Int]) -> Bool {
   columns = [0, 1, 2].map(step => {
     at = (unknown + step) % 3
     [rows[0][at], rows[1][at], rows[2][at]]
   })
 
   (own, normal) = (columns[0], cross(columns[1], columns[2]))
-  dot(own, own) * dot(normal, normal) > 100 * dot(own, normal).pow(2)
+  common = divisors[0] * divisors[1] * divisors[2]
+  own_square = [0, 1, 2].sum(i => own[i].pow(2) * common / divisors[i])
+  normal_square = [0, 1, 2].sum(i => normal[i].pow(2) * divisors[i])
+  own_square * normal_square > 100 * common * dot(own, normal).pow(2)
+}
+
+fn is_told_apart(unknown: Int, rows: [[Int; 3]]) -> Bool {
+  even = rows.map(row => {
+    max(dot(row, row), 1) * rows.count(other => [0, 1, 2].all(i => (other[i] > 0) == (row[i] > 0)))
+  })
+
+  not is_open(unknown, rows)
+    and not (is_inflated(unknown, rows, [1, 1, 1]) and is_inflated(unknown, rows, even))
 }
 
 test "an unknown has an estimate just when the equations determine it" {
@@ -121,10 +151,6 @@ test "an unknown has an estimate just when the equations determine it" {
 
     if not [0, 1, 2].all(unknown => rows.any(row => row[unknown] > 0)) { continue }
     given = known(rows.map(row => [F64(row[0]), F64(row[1]), F64(row[2])]))
-    expect (rows, given)
-      == (
-        rows,
-        [0, 1, 2].map(unknown => not is_open(unknown, rows) and not is_inflated(unknown, rows)),
-      )
+    expect (rows, given) == (rows, [0, 1, 2].map(unknown => is_told_apart(unknown, rows)))
   }
 }
