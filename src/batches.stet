@@ -34,9 +34,7 @@ pub data Batch {
   additions: List<Addition>,
   samples: List<Sample>,
 }
-  where every i in 0..additions.size {
-    every j in 0..i { additions[j].at <= additions[i].at }
-  },
+  where additions.is_sorted_by(addition => addition.at),
     every i in 1..samples.size { samples[i - 1].drawn < samples[i].drawn },
     every addition in additions { loaded <= addition.at <= (unloaded else addition.at) },
     every sample in samples { loaded <= sample.drawn <= (unloaded else sample.drawn) },
@@ -108,5 +106,9 @@ pub fn Batch.stirring_between(self, from: Moment, to: Moment) -> Duration {
   // There's never more stirring than there was time.
   claim 0s <= result <= max(to - from, 0s)
 
-  @runs.sum(run => run.time_between(from, to))
+  // Only the runs that touch the span are added up, as a long batch asks this for every sample.
+  first = @runs.partition_point(run => run.stop is some(stop) and stop <= from)
+  end = first + @runs[first..].partition_point(run => run.start < to)
+  proof other_runs_add_nothing(@runs, first, end, from, to)
+  @runs[first..end].sum(run => run.time_between(from, to))
 }

@@ -29,3 +29,17 @@ proof fn runs_add_up(runs: [Run], from: Moment, to: Moment) {
     run_is_counted(last, from.micros(), to.micros())
   }
 }
+
+proof fn other_runs_add_nothing(runs: [Run], first: Int, end: Int, from: Moment, to: Moment) {
+  require are_in_sequence(runs), 0 <= first <= end <= runs.size
+  require if first > 0 { runs[first - 1].stop is some(stop) and stop <= from }
+  require if end < runs.size { runs[end].start >= to }
+  claim runs[first..end].sum(run => run.time_between(from, to))
+    == runs.sum(run => run.time_between(from, to))
+
+  last = runs.size - 1
+  if last >= 0 {
+    earlier_runs_have_stopped(runs, last)
+    other_runs_add_nothing(runs[..last], min(first, last), min(end, last), from, to)
+  }
+}
