@@ -25,3 +25,8 @@ timeout 40 "$PROGRAM" mixer.csv dispenser.csv lab.csv > report
 [ "$(grep -c 'added 500 g of' report)" = 400000 ]
 [ "$(grep -c 'OVERSHOOT: about 500 g of the 1000 g' report)" = 200000 ]
 grep -qx '    UNDO: the 1000 g of white only worked against round 199999.s overshoot' report
+
+# With no shots at all, every sample's stirring counts from the loading.
+head -n 1 dispenser.csv > no_shots.csv
+timeout 40 "$PROGRAM" mixer.csv no_shots.csv lab.csv > report
+[ "$(grep -c ' sampled (' report)" = 200000 ]
