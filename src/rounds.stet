@@ -20,7 +20,13 @@ pub fn Round.trusted_color(self) -> Color? {
   if @stirring_owed > 0s { none } else { @sample?.color }
 }
 
-// Builds the round that holds the batch's additions from `first` up to `next`.
+// When the last of the batch's first `count` additions was made, or else when it was loaded.
+spec fn disturbed_at(batch: Batch, count: Int) -> Moment {
+  batch.additions.get(count - 1)?.at else batch.loaded
+}
+
+// Builds the round that holds the batch's additions from `first` up to `next`. If it has none, it
+// carries on from the stirring that the paint had had at its start.
 fn round_of(
   batch: Batch,
   first: Int,
@@ -28,13 +34,25 @@ fn round_of(
   sample: Sample?,
   start: Moment,
   end: Moment,
+  stirred_before: Duration,
 ) -> Round {
+  spec since = disturbed_at(batch, next)
+  proved require if first == next {
+    since <= start <= end and stirred_before.micros() == ticks_running(batch.runs, since, start)
+  }
+
+  claim result.stirred.micros() == ticks_running(batch.runs, since, end)
   claim if every i, addition in batch.additions { (addition.at < end) == (i < next) } {
     (result.stirring_owed <= 0s) == is_stirred_in(batch, end)
   }
 
-  disturbed = if next == 0 { batch.loaded } else { batch.additions[next - 1].at }
-  stirred = batch.stirring_between(disturbed, end)
+  stirred = if first == next {
+    proof batches.ticks_join_up(batch.runs, since, start, end)
+    stirred_before + batch.stirring_between(start, end)
+  } else {
+    batch.stirring_between(batch.additions[next - 1].at, end)
+  }
+
   stirring_owed = max(batch.ticket.required_stirring - stirred, 0s)
   Round { additions: batch.additions[first..next], sample, start, end, stirred, stirring_owed }
 }
@@ -80,7 +98,7 @@ pub fn split(batch: Batch) -> List<Round> {
   }
 
   additions = batch.additions
-  var rounds = List<Round>(), next = 0, start = batch.loaded
+  var rounds = List<Round>(), next = 0, start = batch.loaded, stirred = 0s
   for done, sample in batch.samples {
     invariant rounds.size == done and 0 <= next <= additions.size
     invariant rounds.flat_map(round => round.additions) == additions[..next]
@@ -89,17 +107,20 @@ pub fn split(batch: Batch) -> List<Round> {
     // `next` divides the additions at the latest draw, which is why round_of finds the right one to
     // count the stirring from.
     invariant every i, addition in additions { (addition.at < start) == (i < next) }
+    invariant stirred.micros() == ticks_running(batch.runs, disturbed_at(batch, next), start)
 
     first = next
     while next < additions.size and additions[next].at < sample.drawn { next += 1 }
     prove every i, addition in additions { (addition.at < sample.drawn) == (i < next) }
-    rounds.push(round_of(batch, first, next, sample, start, sample.drawn))
+    round = round_of(batch, first, next, sample, start, sample.drawn, stirred)
+    stirred = round.stirred
+    rounds.push(round)
     start = sample.drawn
   }
 
   if next < additions.size {
     end = batch.unloaded else additions[additions.size - 1].at
-    rounds.push(round_of(batch, next, additions.size, none, additions[next].at, end))
+    rounds.push(round_of(batch, next, additions.size, none, additions[next].at, end, stirred))
   }
 
   rounds
