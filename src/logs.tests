@@ -144,3 +144,7 @@ test "a log with the wrong columns is refused, even if it has no rows" {
   expect read_batches(mixer_header, "time,batch,grams\n", "") fails BadLog { log: :dispenser, .. }
   expect read_batches("", "", "") fails BadLog { log: :mixer, .. }
 }
+
+test "a missing column is reported at the header's line, even after blank lines" {
+  expect read_batches(mixer_header, "\n\ntime,batch,grams\n", "") fails BadLog { line: 3, .. }
+}
