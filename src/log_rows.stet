@@ -58,7 +58,7 @@ pub fn read<T: csv.Csv + Owned>(log: LogKind, text: Str) -> List<(Place, T)> {
     reader.rename_columns(name => name.trim().lower_ascii())
     for column in csv.column_names<T>() {
       if not reader.names.has(column) {
-        fail BadLog { log, line: 1, message: "there is no column named {column}" }
+        fail BadLog { log, line: reader.line, message: "there is no column named {column}" }
       }
     }
 
