@@ -87,3 +87,10 @@ test "an effect that's lost in the scatter isn't used" {
   expect shown(learn([batch_of(additions, samples)]), "red") == "too faint"
   expect shown(learn([batch_of(additions[..1], [draw(10), draw(30)])]), "red") == "too faint"
 }
+
+test "an effect is used while its standard error is less than half its size" {
+  (middle, is_used) = each((51.49, true), (51.51, false))
+  samples = [draw(10), draw(30, lab(middle, 0.0, 0.0)), draw(50, lab(52.0, 0.0, 0.0))]
+  effects = learn([batch_of([add(20, "white", 100), add(40, "white", 100)], samples)])
+  expect (effects.of("white") is not none) == is_used
+}

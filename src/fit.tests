@@ -87,6 +87,25 @@ test "equations that disagree give the mean and its standard error" {
   expect solve(1, [Equation { terms, change: no_change }]).scatter is none
 }
 
+test "an unknown that comes with an open one is open, however small its equation is" {
+  expect known([[1.0e7, 1.0e7, 0.0], [0.0, 1.0, 1.0]]) == [false, false, false]
+}
+
+test "an error includes what's unsure of other unknowns, and an open pair counts as one unknown" {
+  alone: List<Term> = [Term { unknown: 0, amount: 1.0 }]
+  both = alone + [Term { unknown: 1, amount: 1.0 }]
+  parted = [(alone, 0.0), (alone, 2.0), (both, 5.0)].map(((terms, l)) => Equation {
+    terms,
+    change: lab(l, 0.0, 0.0),
+  })
+
+  expect solve(2, parted).estimates.map(each => each?.error.map(error => error.to_fixed(3)))
+    == ["1.000", "1.732"]
+
+  together = [0.0, 2.0].map(l => Equation { terms: both, change: lab(l, 0.0, 0.0) })
+  expect solve(2, together).scatter.map(size => size.to_fixed(3)) == "1.414"
+}
+
 // Among these are many sets of equations that leave some unknowns open.
 test "without noise, every estimate that's given is right" {
   for code in 0..3.pow(9) {

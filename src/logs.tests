@@ -69,6 +69,19 @@ test "samples are in the order they were drawn, and readings of the same one are
   ]
 }
 
+test "times keep their seconds, down to the microsecond" {
+  stamp = "1970-01-01T00:05:07.000250Z"
+  mixer: List<Text> = [load, "{stamp},B1,start,,,,,,,"]
+  batch = read(mixer.map(row => row[..]), ["{stamp},B1,red,1"], ["{stamp},@09,B1,1,2,3"])[0]
+  times = [batch.runs[0].start, batch.additions[0].at, batch.samples[0].drawn]
+  expect times.all(at => at == minute(5) + 7s + 250us)
+}
+
+test "every reading of a sample counts the same in its mean" {
+  rows: List<Str> = ["@10,@20,B1,1,0,0", "@10,@21,B1,1,0,4", "@10,@22,B1,1,0,4", "@10,@23,B1,9,4,4"]
+  expect read(readings: rows)[0].samples[0].color == lab(3.0, 1.0, 3.0)
+}
+
 test "rows that tie give the same batches in any order, down to the rounding of a mean" {
   loads: List<Str> = [load, "@00,A2,load,M2,100,10,50,0,0,1"]
   shots: List<Str> = ["@05,B1,red,2", "@05,B1,red,1", "@05,B1,blue,1"]

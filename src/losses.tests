@@ -48,3 +48,8 @@ test "tinting a batch that has passed is lost" {
   expect lost([add(30, "black", 50)], [draw(20, lab(50.5, 0.0, 0.0)), draw(50)])
     == ["", "already_passed 30"]
 }
+
+test "only the last needed round's stirring is still owed" {
+  shots = [add(1, "black", 300), add(6, "black", 300)]
+  expect lost(shots, [draw(5), draw(10), draw(40)]) == ["", "", "premature 24"]
+}

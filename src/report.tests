@@ -26,6 +26,18 @@ test "the totals add up every batch's losses, by cause" {
     """
 }
 
+test "a round that repeats an overshoot is avoidable, but isn't counted as undoing" {
+  repeated = batch_of(
+    [add(1, "black", 600), add(30, "black", 200)],
+    [draw(20, lab(47.0, 0.0, 0.0)), draw(50, lab(45.0, 0.0, 0.0))],
+  )
+
+  expect summary([repeated]).lines()[..2] == [
+    "batch  colorant  rounds  premature  overshot  undoing  avoidable  hours lost",
+    "B1        800 g       2          0         2        0          1        0.50",
+  ]
+}
+
 test "the total is right even if the batches were unloaded 8,000 years later" {
   forgotten = Batch {
     ..batch_of([add(60, "black", 1)], [draw(20)]),

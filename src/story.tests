@@ -42,3 +42,8 @@ test "only a trusted last reading says how a batch ended" {
   expect told(batch_of([], [draw(9)])).ends_with("no trusted reading of its final color\n")
   expect told(batch_of([], [])).ends_with("no trusted reading of its final color\n")
 }
+
+test "a sample is still in the lab until the moment it's measured" {
+  expect told(batch_of([add(24, "red", 1)], [draw(20)])).contains("still in the lab")
+  expect not told(batch_of([add(25, "red", 1)], [draw(20)])).contains("still in the lab")
+}

@@ -234,3 +234,20 @@ test "an undo that was never sampled is still an undo" {
   expect marks([add(1, "black", 600), add(21, "white", 300)], [draw(20, lab(47.0, 0.0, 0.0))])
     == ["black 50% over", "white undoes 0, repair"]
 }
+
+test "nothing is blamed on an overshoot once the color can't be followed" {
+  shots = [add(1, "black", 600), add(21, "violet", 9), add(30, "violet", 9), add(31, "white", 300)]
+  expect marks(shots, [draw(20, lab(47.0, 0.0, 0.0)), draw(22), draw(50)])
+    == ["black 50% over", "repair", ""]
+}
+
+test "an overshoot is mended once less than half the tolerance is left of it" {
+  shots = [add(1, "black", 600), add(21, "white", 260), add(41, "red", 305), add(61, "red", 95)]
+  samples = [
+    draw(20, lab(47.0, -4.0, 0.0)),
+    draw(40, lab(49.6, -4.0, 0.0)),
+    draw(60, lab(49.6, -0.95, 0.0)),
+  ]
+
+  expect marks(shots, samples) == ["black 50% over", "white undoes 0, repair", "", ""]
+}
