@@ -12,9 +12,22 @@
   technician meant to get closer still.
 - **Is an excess sized by its own round, or by the finished recipe?** By its own round, as the logs have
   no recipe. If too much blue stands in for black that's still to come, only part of it is marked, and
-  the yellow that later takes it all back counts as needed. So hours lost can be too few.
+  the yellow that later takes it all back counts as needed. So hours lost can be too few, and the
+  recipe's own black can be marked as an overshoot. It's the usual outcome when the two colorants act
+  partly alike. A recipe on the `load` row would settle it.
 - **Can two batches be in one mixer at once?** Such logs aren't refused. Each batch's hours are counted
-  by themselves, so rule 6 is about a batch's hours and not a mixer's.
+  by themselves, so rule 6 is about a batch's hours and not a mixer's. Refusing them would also
+  refuse a log that only lacks an `unload`.
+- **Should a wild reading be set aside?** Every trusted reading counts in full, so in a short log one
+  typo can leave every effect unknown, and the report then gives no hours lost to overshoots. With no
+  lesson to spare, an effect is used unchecked. Setting lessons aside could hide a real fault.
+- **Is the overshooting round itself avoidable, if none of it was needed?** Only its mending is counted.
+- **Should a shot that's taken back before the next sample be marked?** It isn't, if the round ends
+  within tolerance, since a recipe may call for opposite colorants.
+- **Is the wait for unloading lost, after an avoidable last shot that's never sampled?** It's counted,
+  even overnight. The alternative is to count only the required stirring.
+- **Is a sample safe to trust if a shot has the very same time?** It's taken to be drawn first. If the
+  logs only give minutes it may have been drawn just after, and would then teach a wrong effect.
 
 ## Rules that must always hold
 1. A reading belongs to the moment its sample was drawn, however late it was measured.
@@ -29,6 +42,8 @@
 ### Logs
 - One bad row stops the report. That includes a row for a batch that's never loaded or isn't in its
   mixer at the time, a second load or unload, and a start or stop that doesn't alternate.
+- A header that names any column twice is refused. A log that isn't UTF-8 counts as unreadable.
+- Names of batches and colorants are case-sensitive.
 - A mixer stirs only from a `start` to a `stop` or the `unload`. A batch needn't be unloaded yet.
 - Identical dispenser rows are separate shots. A row of 0 g is ignored, and a negative one refused.
 - Grams and kilograms have up to three decimals. Colors lie within ±1,000,000, a tolerance is from

@@ -68,7 +68,7 @@ CIELAB's. ΔE is the straight distance from the target, and a batch passes when 
 - **Premature samples teach nothing.** Whatever they read, and however late any sample was measured,
   the same effects are learned.
 - **Undos.** An undo always points to an earlier round of its batch that is marked as an overshoot.
-  Which rounds count as overshoots, undos or avoidable is only tested.
+  That it's the right one, and which rounds count as overshoots, undos or avoidable, is only tested.
 - **Hours.** A batch's rounds don't overlap, and none loses more time than it took. A batch loses no
   more than its time in the mixer, which runs to its latest addition or sample if it isn't unloaded.
   The total at the end of the report counts each round's loss once, and the causes' totals add up to
@@ -87,5 +87,9 @@ panic, that the order of the rows changes nothing, and the command's files and e
 - Batches with several overshoots in the paint at once, from 1 to 30 times the tolerance, check each
   mark in the story and the round that each undo names.
 - Which effects the fit leaves unknown is compared with exact arithmetic, on all small sets of three
-  lessons and three colorants.
-- A script runs 50,000 batches, which take about a second and 170 MB.
+  lessons and three colorants. On drawn recipes, a colorant with a lesson of its own is always told
+  apart, and a pair in a fixed ratio never is.
+- The color that's estimated for a premature sample is checked against colorants that are off their
+  usual strength.
+- A script runs 50,000 batches, which take about a second and 170 MB, and another runs one batch of
+  200,000 rounds. The fit's time grows with the cube of the number of colorants: 1,000 take seconds.
