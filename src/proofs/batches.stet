@@ -39,7 +39,6 @@ proof fn other_runs_add_nothing(runs: [Run], first: Int, end: Int, from: Moment,
 
   last = runs.size - 1
   if last >= 0 {
-    earlier_runs_have_stopped(runs, last)
     other_runs_add_nothing(runs[..last], min(first, last), min(end, last), from, to)
   }
 }
@@ -48,7 +47,4 @@ pub proof fn ticks_join_up(runs: [Run], from: Moment, middle: Moment, to: Moment
   require from <= middle <= to
   claim ticks_running(runs, from, middle) + ticks_running(runs, middle, to)
     == ticks_running(runs, from, to)
-
-  prove range_list(from.micros(), middle.micros()) + range_list(middle.micros(), to.micros())
-    == range_list(from.micros(), to.micros())
 }
