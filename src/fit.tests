@@ -173,3 +173,18 @@ test "an unknown has an estimate just when the equations determine it" {
     expect (rows, given) == (rows, [0, 1, 2].map(unknown => is_told_apart(unknown, rows)))
   }
 }
+
+test "the rounding errors of a very long log don't spoil an estimate" {
+  set_time_limit(120s)
+  for seed in 0..3 {
+    var rng = random.new(seed)
+    terms =
+      List.filled_by(13, unknown => Term { unknown, amount: F64(rng.between(10, 900)) / 100.0 })
+    recipe = Equation { terms, change: lab(9.0, 0.0, 0.0) }
+    alone = Equation { terms: [Term { unknown: 0, amount: 2.0 }], change: lab(-2.0, 0.0, 0.0) }
+    solution = solve(13, List.filled(200_000, recipe) + [alone])
+    given = solution.estimates.filter_map(each => each).map(each => each.value.l.to_fixed(3))
+    expect (seed, given, solution.scatter.map(size => size.to_fixed(3)))
+      == (seed, ["-1.000"], some("0.000"))
+  }
+}
