@@ -14,8 +14,9 @@ pub data Estimate { value: Color, error: F64? }
 pub data Solution { estimates: List<Estimate?>, scatter: F64? }
 
 // A pivot below this is rounding error, and its column is a combination of earlier ones. Sweeping
-// with this in its place gives every unknown in the combination a huge variance.
-const least_pivot = 1.0e-12
+// with this in its place gives every unknown in the combination a huge variance. Each equation
+// that's added up brings a little more error.
+fn least_pivot(equation_count: Int) -> F64 { 1.0e-12 + 4.0 * F64(equation_count) * F64.epsilon() }
 
 // An unknown whose amounts nearly follow others' has a variance many times what it would have
 // alone. Beyond this factor, its estimate is mostly noise.
@@ -75,7 +76,7 @@ fn solved_system(unknowns: Size, equations: [Equation]) -> System {
   // The smallest pivots come last, as they magnify the rounding errors in all that follow them.
   var waiting = List.filled_by(unknowns, k => k)
   while waiting.find_max_by(k => system.matrix[k][k]) is some(at) {
-    system.sweep(waiting.remove(at))
+    system.sweep(waiting.remove(at), least_pivot(equations.size))
   }
 
   system
@@ -104,9 +105,9 @@ fn system_of(unknowns: Size, equations: [Equation]) -> System {
 }
 
 // Solves for unknown k, and leaves the matrix's inverse in the rows and columns swept so far.
-fn System.sweep(edit self, k: Int) {
-  pivot = max(@matrix[k][k], least_pivot)
-  if pivot > least_pivot { @rank += 1 }
+fn System.sweep(edit self, k: Int, least: F64) {
+  pivot = max(@matrix[k][k], least)
+  if pivot > least { @rank += 1 }
   @matrix[k][k] = 1.0
   pivot_row = @matrix[k].map(cell => cell / pivot)
   @matrix[k] = pivot_row
