@@ -1,33 +1,11 @@
 # Notes
 
 ## Open questions about the spec
-- **What do the logs look like?** The spec gives no format. They are three CSV files, and a batch's
-  weight, target, tolerance and required stirring time come from its `load` row in the mixer log.
-- **Which rounds are "past rounds"?** All those in the logs. A batch is judged with hindsight, so a
-  later batch can teach an effect that explains an earlier one.
-- **Does a colorant act alike in every paint?** The spec asks for one effect for each colorant, so
-  effects are taken to be linear and the same in every batch. Real colorants are stronger in a deep
-  base than in a white one, so give the program the logs of similar paints.
-- **Is a round avoidable if the batch was already within tolerance?** It's counted so, even if the
-  technician meant to get closer still.
-- **Is an excess sized by its own round, or by the finished recipe?** By its own round, as the logs have
-  no recipe. If too much blue stands in for black that's still to come, only part of it is marked, and
-  the yellow that later takes it all back counts as needed. So hours lost can be too few, and the
-  recipe's own black can be marked as an overshoot. It's the usual outcome when the two colorants act
-  partly alike. A recipe on the `load` row would settle it.
 - **Can two batches be in one mixer at once?** Such logs aren't refused. Each batch's hours are counted
   by themselves, so rule 6 is about a batch's hours and not a mixer's. Refusing them would also
   refuse a log that only lacks an `unload`.
-- **Should a wild reading be set aside?** Every trusted reading counts in full, so in a short log one
-  typo can leave every effect unknown, and the report then gives no hours lost to overshoots. With no
-  lesson to spare, an effect is used unchecked. Setting lessons aside could hide a real fault.
-- **Is the overshooting round itself avoidable, if none of it was needed?** Only its mending is counted.
-- **Should a shot that's taken back before the next sample be marked?** It isn't, if the round ends
-  within tolerance, since a recipe may call for opposite colorants.
 - **Is the wait for unloading lost, after an avoidable last shot that's never sampled?** It's counted,
   even overnight. The alternative is to count only the required stirring.
-- **Is a sample safe to trust if a shot has the very same time?** It's taken to be drawn first. If the
-  logs only give minutes it may have been drawn just after, and would then teach a wrong effect.
 
 ## Rules that must always hold
 1. A reading belongs to the moment its sample was drawn, however late it was measured.
@@ -37,9 +15,12 @@
 5. An addition is only said to undo an overshoot if there was one earlier in the same batch.
 6. No hour is lost twice, and a batch never loses more time than it spent in the mixer.
 7. The order of the rows in a log changes nothing in the report.
+8. A CHECK changes no effect, mark or hour, and what a premature sample read never changes a CHECK.
 
 ## Other rules
 ### Logs
+- The logs are three CSV files, and a batch's weight, target, tolerance and required stirring come
+  from its `load` row in the mixer log.
 - One bad row stops the report. That includes a row for a batch that's never loaded or isn't in its
   mixer at the time, a second load or unload, and a start or stop that doesn't alternate.
 - A header that names any column twice is refused. A log that isn't UTF-8 counts as unreadable.
@@ -52,13 +33,17 @@
 - A batch's times are shown at the UTC offset of its `load` row.
 
 ### Rounds
-- An addition at the very moment of a draw isn't in that sample.
+- An addition at the very moment of a draw isn't in that sample, and doesn't make it premature.
 - Until something is added, the required stirring counts from loading.
 - A round lasts from the previous draw, or the loading, to its own draw.
 - Additions after the last sample make a round that's "never sampled". It lasts from the first of them
   to the unloading, or to the last of them if the batch is still in the mixer.
 
 ### Effects
+- A batch is judged with hindsight, so a later batch can teach an effect that explains an earlier one.
+- A colorant has one effect, which is linear and the same in all paints.
+- Every trusted reading counts in full, however wild. With no lesson to spare, an effect is used
+  unchecked.
 - A dose is grams for each kilogram that was loaded. The colorant's own weight isn't counted.
 - What's added before a batch's first trusted sample teaches nothing, as no color is known before it.
 - An effect is unknown if the colorant is in no lesson, if its doses follow others' so closely that
@@ -67,7 +52,19 @@
   together counts the same, however large or frequent its lessons.
 - A colorant with an unknown effect is never marked. Others in its round still can be.
 
+### Readings to check
+- A trusted sample's best color is the one that, in place of its reading, would give the refitted
+  lessons the least sum of squared misses. Its gain is how much that sum would fall. A sample with no
+  single best color is skipped.
+- A sample gets a CHECK if its gain is at least 99% of the greatest in the logs, above its batch's
+  tolerance squared, and above 25 times the square of the typical miss with its best color in place.
+- CHECK lines come straight after "A lesson is typically…", in the stories' order.
+
 ### Marks and hours
+- An excess is sized by its own round, and not by the finished recipe.
+- Only an overshoot's mending is counted as lost, even if none of the overshooting round was needed.
+- A shot that's taken back within its round isn't marked, if the round ends within tolerance.
+- Tinting paint that had passed is avoidable, even if the technician meant to get closer still.
 - A round with no trusted reading is judged by an estimate, from the effects and the trusted reading
   before or after it that has less tinting in between. If there's no estimate, it has no overshoot,
   and later rounds aren't blamed on earlier overshoots.
@@ -88,3 +85,5 @@
   latest round that overshot with that colorant.
 - An avoidable round loses all its time, less any stirring that the last needed round still lacked.
 - A batch's first round is never avoidable, and nor is sampling again after a trusted sample.
+- Each round that says "not judged" or "not checked for overshoots" counts once as not fully judged.
+  If there are any, the report's last line gives their number.
