@@ -32,6 +32,39 @@ test "a bad log exits with 1, and a bad command line or a missing file with 2" w
   })
 }
 
+test "a batch that's loaded into a mixer that still holds another is refused" with scenarios {
+  with_example(() => {
+    write_file("m", mixer_log.replace("A-102,load,M2", "A-102,load,M1"))
+    expect run_command("m d l") == CommandResult {
+      exit_code: 1,
+      stderr: "shade: mixer log, line 4: batch A-102 is loaded while mixer M1 still holds batch A-101\n",
+    }
+  })
+}
+
+const first_unload = "2027-01-04T08:45:00+01:00,A-101,unload,,,,,,,\n"
+
+test "a batch with no unloading holds its mixer until its last shot" with scenarios {
+  with_example(() => {
+    write_file("m", mixer_log.replace(first_unload, ""))
+    write_file("d", dispenser_log + "2027-01-04T09:30:00+01:00,A-101,black,10\n")
+    expect run_command("m d l") == CommandResult {
+      exit_code: 1,
+      stderr: "shade: mixer log, line 6: batch A-103 is loaded while mixer M1 still holds batch A-101\n",
+    }
+  })
+}
+
+test "a load may follow a missing unload, or come at the very moment of one" with scenarios {
+  with_example(() => {
+    write_file("m", mixer_log.replace(first_unload, "").replace("T09:40", "T10:00"))
+    expected = example_report
+      .replace("Unloaded 08:45 after 2 h 45 min", "Still in the mixer")
+      .replace("Unloaded 09:40 after 3 h 10 min", "Unloaded 10:00 after 3 h 30 min")
+    expect run_command("m d l") == CommandResult { stdout: expected }
+  })
+}
+
 test "logs with no rows have nothing to tell" with scenarios {
   with_example(() => {
     for (name, log) in [("m", mixer_log), ("d", dispenser_log), ("l", lab_log)] {
