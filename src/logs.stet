@@ -4,6 +4,7 @@ import time
 import ./batches { Addition, Batch, Grams, Run, Ticket }
 import ./color { Color }
 import ./log_rows { BadLog, DispenserRow, LabRow, MixerRow, Place, parse_time }
+import ./mixers
 import ./rounds
 import ./samples { Reading, are_made_of }
 
@@ -68,6 +69,7 @@ pub fn read_batches(mixer: Str, dispenser: Str, lab: Str) -> List<Batch> {
   }
 
   claim if succeeds { hold_all_readings(result, log_rows.read<LabRow>(:lab, lab)) }
+  claim if succeeds { mixers.take_turns(result) }
 
   var drafts = Drafts.of_events(log_rows.read<MixerRow>(:mixer, mixer))
   drafts.add_additions(log_rows.read<DispenserRow>(:dispenser, dispenser))
@@ -82,6 +84,22 @@ pub proof fn each_shot_is_in_one_round(mixer: Str, dispenser: Str, lab: Str) {
     every batch in batches {
       if rounds.split(batch) returns history {
         is_permutation(history.flat_map(round => round.additions), dispensed_into(batch.name, rows))
+      }
+    }
+  }
+}
+
+// No moment of a mixer's time is in two batches' rounds, so none can be lost twice.
+pub proof fn no_moment_is_in_two_batches(mixer: Str, dispenser: Str, lab: Str, at: Moment) {
+  claim if read_batches(mixer, dispenser, lab) returns batches {
+    every j, batch in batches {
+      every other in batches[..j] {
+        if batch.ticket.mixer == other.ticket.mixer
+            and rounds.split(batch) returns history
+            and rounds.split(other) returns other_history
+            and history.any(round => round.start <= at < round.end) {
+          not other_history.any(round => round.start <= at < round.end)
+        }
       }
     }
   }
