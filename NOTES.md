@@ -1,9 +1,6 @@
 # Notes
 
 ## Open questions about the spec
-- **Can two batches be in one mixer at once?** Such logs aren't refused. Each batch's hours are counted
-  by themselves, so rule 6 is about a batch's hours and not a mixer's. Refusing them would also
-  refuse a log that only lacks an `unload`.
 - **Is the wait for unloading lost, after an avoidable last shot that's never sampled?** It's counted,
   even overnight. The alternative is to count only the required stirring.
 
@@ -13,7 +10,7 @@
 3. A sample drawn before the required stirring time never teaches a colorant's effect.
 4. The program never gives an effect that the logs can't tell apart from another colorant's.
 5. An addition is only said to undo an overshoot if there was one earlier in the same batch.
-6. No hour is lost twice, and a batch never loses more time than it spent in the mixer.
+6. No moment of a mixer's time is lost twice, and a batch never loses more time than it spent there.
 7. The order of the rows in a log changes nothing in the report.
 8. A CHECK changes no effect, mark or hour, and what a premature sample read never changes a CHECK.
 
@@ -23,8 +20,11 @@
   from its `load` row in the mixer log.
 - One bad row stops the report. That includes a row for a batch that's never loaded or isn't in its
   mixer at the time, a second load or unload, and a start or stop that doesn't alternate.
+- Logs are refused if two batches have the same mixer and each is loaded before the other leaves. A
+  batch leaves at its unloading, or else at the latest of its loading, additions and draws. The
+  message names the mixer, the first pair to clash and the later load's line.
 - A header that names any column twice is refused. A log that isn't UTF-8 counts as unreadable.
-- Names of batches and colorants are case-sensitive.
+- Names of batches, mixers and colorants are case-sensitive.
 - A mixer stirs only from a `start` to a `stop` or the `unload`. A batch needn't be unloaded yet.
 - Identical dispenser rows are separate shots. A row of 0 g is ignored, and a negative one refused.
 - Grams and kilograms have up to three decimals. Colors lie within ±1,000,000, a tolerance is from

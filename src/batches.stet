@@ -48,7 +48,7 @@ pub fn are_in_sequence(runs: [Run]) -> Bool {
 }
 
 // When the batch was unloaded, or else the last moment at which it was tinted or sampled.
-pub spec fn Batch.last_seen(self) -> Moment {
+pub fn Batch.last_seen(self) -> Moment {
   @unloaded else max(@additions.last()?.at else @loaded, @samples.last()?.drawn else @loaded)
 }
 

@@ -15,6 +15,7 @@ data Switch { at: Moment, place: Place }
 data Draft {
   ticket: Ticket,
   loaded: Moment,
+  load_place: Place,
   utc_offset: time.Offset,
   unloaded: Moment? = none,
   starts: List<Switch> = [],
@@ -176,6 +177,7 @@ fn Drafts.add_readings(edit self, rows: [(Place, LabRow)]) {
 
 fn Drafts.finish(self) -> List<Batch> {
   claim if succeeds { result.all_distinct(batch => batch.name) }
+  claim if succeeds { mixers.take_turns(result) }
   claim if succeeds {
     every name, _ in @by_name { result.any(batch => batch.name == name) }
   }
@@ -191,6 +193,12 @@ fn Drafts.finish(self) -> List<Batch> {
   var batches = List<Batch>()
   for name, draft in @by_name { batches.push(draft.finish(name)) }
   batches.sort_by(batch => (batch.loaded, batch.name[..]))
+  if mixers.find_clash(batches) is some((held, next)) {
+    name = batches[next].name
+    reason = "mixer {batches[held].ticket.mixer} still holds batch {batches[held].name}"
+    fail @by_name[name].load_place.problem("batch {name} is loaded while {reason}")
+  }
+
   batches
 }
 
@@ -210,7 +218,12 @@ fn Drafts.add_event(edit self, place: Place, row: MixerRow) {
   match row.event {
     :load => {
       if @by_name.has(row.batch) { fail place.problem("batch {row.batch} is loaded twice") }
-      @by_name[row.batch] = Draft { ticket: ticket_of(place, row), loaded: at, utc_offset }
+      @by_name[row.batch] = Draft {
+        ticket: ticket_of(place, row),
+        loaded: at,
+        load_place: place,
+        utc_offset,
+      }
     }
     :unload => {
       if @by_name.get(row.batch)?.unloaded is not none {

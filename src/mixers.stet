@@ -2,7 +2,7 @@
 import ./batches { Batch }
 
 // They have the same mixer, and each is loaded before the other leaves.
-spec fn clash(batch: Batch, other: Batch) -> Bool {
+fn clash(batch: Batch, other: Batch) -> Bool {
   batch.ticket.mixer == other.ticket.mixer
     and batch.loaded < other.last_seen()
     and other.loaded < batch.last_seen()
@@ -12,4 +12,38 @@ pub spec fn take_turns(batches: [Batch]) -> Bool {
   every j in 0..batches.size {
     every i in 0..j { not clash(batches[i], batches[j]) }
   }
+}
+
+// Returns the positions of two batches that clash, with the later load second.
+pub fn find_clash(batches: [Batch]) -> (Int, Int)? {
+  require batches.is_sorted_by(batch => batch.loaded)
+  claim if result is some((held, next)) {
+    0 <= held < next < batches.size and clash(batches[held], batches[next])
+  } else {
+    take_turns(batches)
+  }
+
+  var last_to_leave = Map<Text, Int>()
+  for next, batch in batches {
+    invariant take_turns(batches[..next])
+    invariant every name, held in last_to_leave {
+      0 <= held < next and batches[held].ticket.mixer == name
+    }
+
+    invariant every earlier in batches[..next] {
+      last_to_leave.get(earlier.ticket.mixer) is some(held)
+        and earlier.last_seen() <= batches[held].last_seen()
+    }
+
+    if last_to_leave.get(batch.ticket.mixer) is some(held) {
+      if clash(batches[held], batch) { return (held, next) }
+
+      // A batch that leaves as soon as it's loaded may be listed after the one that follows it.
+      if batch.last_seen() < batches[held].last_seen() { continue }
+    }
+
+    last_to_leave[batch.ticket.mixer] = next
+  }
+
+  none
 }
