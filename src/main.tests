@@ -65,6 +65,94 @@ test "a load may follow a missing unload, or come at the very moment of one" wit
   })
 }
 
+test "a last shot loses its stirring and a pause in it, but not the night" with scenarios {
+  with_example(() => {
+    write_file(
+      "m",
+      """
+        time,batch,event,mixer,kg,stir_minutes,target_l,target_a,target_b,tolerance
+        2027-01-04T16:00:00Z,N-1,load,M1,100,15,50,0,0,1
+        2027-01-04T16:00:00Z,N-1,start,,,,,,,
+        2027-01-04T17:05:00Z,N-1,stop,,,,,,,
+        2027-01-04T17:20:00Z,N-1,start,,,,,,,
+        2027-01-04T18:00:00Z,N-1,stop,,,,,,,
+        2027-01-05T07:00:00Z,N-1,unload,,,,,,,
+        """,
+    )
+
+    write_file(
+      "d",
+      """
+        time,batch,colorant,grams
+        2027-01-04T16:30:00Z,N-1,black,50
+        2027-01-04T17:00:00Z,N-1,black,5
+        """,
+    )
+
+    write_file(
+      "l",
+      """
+        drawn,measured,batch,l,a,b
+        2027-01-04T16:20:00Z,2027-01-04T16:25:00Z,N-1,54.5,0,0
+        2027-01-04T16:50:00Z,2027-01-04T16:55:00Z,N-1,50.5,0,0
+        """,
+    )
+
+    expect run_command("m d l").stdout.cut_text("Summary\n").1 == """
+      batch  colorant  rounds  premature  overshot  undoing  avoidable  hours lost
+      N-1        55 g       3          0         0        0          1        0.50
+      0.50 h lost to avoidable rounds
+        0.50 h tinting paint that was already within tolerance
+
+      """
+  })
+}
+
+test "a last shot loses no time after the unloading" with scenarios {
+  with_example(() => {
+    write_file(
+      "m",
+      """
+        time,batch,event,mixer,kg,stir_minutes,target_l,target_a,target_b,tolerance
+        2027-01-04T16:00:00Z,N-2,load,M1,100,15,50,0,0,1
+        2027-01-04T16:00:00Z,N-2,start,,,,,,,
+        2027-01-04T17:06:00Z,N-2,unload,,,,,,,
+        2027-01-04T17:30:00Z,N-3,load,M1,100,15,50,0,0,1
+        2027-01-04T17:30:00Z,N-3,start,,,,,,,
+        2027-01-04T18:00:00Z,N-3,unload,,,,,,,
+        """,
+    )
+
+    write_file(
+      "d",
+      """
+        time,batch,colorant,grams
+        2027-01-04T16:30:00Z,N-2,black,50
+        2027-01-04T17:00:00Z,N-2,black,5
+        2027-01-04T17:35:00Z,N-3,black,20
+        """,
+    )
+
+    write_file(
+      "l",
+      """
+        drawn,measured,batch,l,a,b
+        2027-01-04T16:20:00Z,2027-01-04T16:25:00Z,N-2,54.5,0,0
+        2027-01-04T16:50:00Z,2027-01-04T16:55:00Z,N-2,50.5,0,0
+        """,
+    )
+
+    expect run_command("m d l").stdout.cut_text("Summary\n").1 == """
+      batch  colorant  rounds  premature  overshot  undoing  avoidable  hours lost
+      N-2        55 g       3          0         0        0          1        0.10
+      N-3        20 g       1          0         0        0          0        0.00
+      0.10 h lost to avoidable rounds
+        0.10 h tinting paint that was already within tolerance
+
+      """
+  })
+}
+
 test "logs with no rows have nothing to tell" with scenarios {
   with_example(() => {
     for (name, log) in [("m", mixer_log), ("d", dispenser_log), ("l", lab_log)] {
