@@ -95,6 +95,15 @@ pub spec fn ticks_running(runs: [Run], from: Moment, to: Moment) -> Int {
   range_list(from.micros(), to.micros()).count(tick => runs.any(run => run.covers(tick)))
 }
 
+// `end` is the first moment by which the mixer has run for the required time since `from`, or `to`
+// if that comes sooner.
+pub spec fn Batch.is_end_of_stirring(self, from: Moment, to: Moment, end: Moment) -> Bool {
+  required = @ticket.required_stirring.micros()
+  from <= end <= to
+    and (end == to or ticks_running(@runs, from, end) >= required)
+    and every at: Moment { if from <= at < end { ticks_running(@runs, from, at) < required } }
+}
+
 fn Run.time_between(self, from: Moment, to: Moment) -> Duration {
   max(min(@stop else to, to) - max(@start, from), 0s)
 }

@@ -34,6 +34,7 @@ pub data Plant {
   lab: List<Text> = [],
   samples: List<List<Truth>> = [],
   milligrams: List<Int> = [],
+  last_shot_ends: List<Int> = [],  // the minute at which each batch's last shot stops costing time
 }
 
 fn stamp(minute: Int) -> Text { time.format(Moment.epoch() + 1m * minute) }
@@ -75,7 +76,7 @@ fn Plant.run_chaotic_batch(edit self, batch: Int) {
   (kg, required, minutes) = (@rng.between(100, 900), @rng.below(8), @rng.below(150))
   @load(batch, kg, required, [85.0, 1.0, 1.0])
   var color = base, is_running = false, stirred = 0, unsampled = 0, total = 0
-  var truths = List<Truth>()
+  var truths = List<Truth>(), last_shot = 0, minutes_unstirred = 0
   for minute in 0..minutes {
     if @rng.chance(0.12) {
       is_premature = stirred < required
@@ -91,6 +92,8 @@ fn Plant.run_chaotic_batch(edit self, batch: Int) {
       unsampled += milligrams
       total += milligrams
       stirred = 0
+      last_shot = minute
+      minutes_unstirred = 0
     }
 
     while @rng.chance(if is_running { 0.05 } else { 0.3 }) {
@@ -98,10 +101,13 @@ fn Plant.run_chaotic_batch(edit self, batch: Int) {
       @switch(batch, minute, if is_running { "start" } else { "stop" })
     }
 
+    if stirred < required { minutes_unstirred += 1 }
     if is_running { stirred += 1 }
   }
 
-  if @rng.chance(0.8) { @switch(batch, minutes, "unload") }
+  is_unloaded = @rng.chance(0.8)
+  if is_unloaded { @switch(batch, minutes, "unload") }
+  @last_shot_ends.push(if is_unloaded { last_shot + minutes_unstirred } else { last_shot })
   @samples.push(truths)
   @milligrams.push(total)
 }
@@ -141,6 +147,14 @@ test "the rounds are what really happened, and every gram is in one" (seed: u64)
     expect found.first_items(review.batch.samples.size) == plant.samples[batch]
     expect found.sum(each => each.milligrams) == plant.milligrams[batch]
     if review.batch.unloaded is some(end) { expect review.time_lost() <= end - review.batch.loaded }
+  }
+}
+
+test "a never-sampled round ends when its last shot was really stirred in" (seed: u64) {
+  plant = chaotic_plant(seed)
+  for batch, review in plant.read().0 {
+    round = review.rounds.get(plant.samples[batch].size) else continue
+    expect round.end == Moment.epoch() + 1m * plant.last_shot_ends[batch]
   }
 }
 

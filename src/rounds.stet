@@ -97,6 +97,14 @@ pub fn split(batch: Batch) -> List<Round> {
     batch.loaded <= round.start <= round.end <= batch.last_seen()
   }
 
+  // A never-sampled round lasts from its first addition until its last is stirred in, and takes in
+  // none of the wait after that. If the batch isn't unloaded, it ends at its last addition.
+  claim if result.get(batch.samples.size) is some(round) {
+    round.additions.first()?.at == round.start
+      and batch.additions.last() is some(last)
+      and batch.is_end_of_stirring(last.at, batch.unloaded else last.at, round.end)
+  }
+
   additions = batch.additions
   var rounds = List<Round>(), next = 0, start = batch.loaded, stirred = 0s
   for done, sample in batch.samples {
