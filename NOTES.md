@@ -1,8 +1,8 @@
 # Notes
 
 ## Open questions about the spec
-- **Is the wait for unloading lost, after an avoidable last shot that's never sampled?** It's counted,
-  even overnight. The alternative is to count only the required stirring.
+- **Is the night lost if the mixer stops before a last shot is stirred in?** It is, as the round then
+  ends at the unloading. So 14 of 15 minutes' stirring can lose 14 hours, where all 15 lose 0.25.
 
 ## Rules that must always hold
 1. A reading belongs to the moment its sample was drawn, however late it was measured.
@@ -37,7 +37,8 @@
 - Until something is added, the required stirring counts from loading.
 - A round lasts from the previous draw, or the loading, to its own draw.
 - Additions after the last sample make a round that's "never sampled". It lasts from the first of them
-  to the unloading, or to the last of them if the batch is still in the mixer.
+  until the mixer has run for the required stirring since the last, or to the unloading if that comes
+  first. If the batch isn't unloaded, it ends at the last of them.
 
 ### Effects
 - A batch is judged with hindsight, so a later batch can teach an effect that explains an earlier one.

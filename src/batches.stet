@@ -101,7 +101,9 @@ pub spec fn Batch.is_end_of_stirring(self, from: Moment, to: Moment, end: Moment
   required = @ticket.required_stirring.micros()
   from <= end <= to
     and (end == to or ticks_running(@runs, from, end) >= required)
-    and every at: Moment { if from <= at < end { ticks_running(@runs, from, at) < required } }
+    and every at: Moment {
+      if from <= at < end { ticks_running(@runs, from, at) < required }
+    }
 }
 
 fn Run.time_between(self, from: Moment, to: Moment) -> Duration {
@@ -120,4 +122,34 @@ pub fn Batch.stirring_between(self, from: Moment, to: Moment) -> Duration {
   end = first + @runs[first..].partition_point(run => run.start < to)
   proof other_runs_add_nothing(@runs, first, end, from, to)
   @runs[first..end].sum(run => run.time_between(from, to))
+}
+
+// Returns when what was added at `from` is stirred in, or `to` if that comes sooner.
+pub fn Batch.end_of_stirring(self, from: Moment, to: Moment) -> Moment {
+  require from <= to
+  claim @is_end_of_stirring(from, to, result)
+
+  var owed = @ticket.required_stirring
+  if owed <= 0s { return from }
+  for i, run in @runs {
+    invariant owed > 0s
+    invariant owed.micros()
+      == @ticket.required_stirring.micros() - ticks_running(@runs[..i], from, to)
+
+    proof runs_add_up(@runs[..i], from, to)
+    proof runs_add_up(@runs[..i + 1], from, to)
+    ran = run.time_between(from, to)
+    if ran >= owed {
+      end = max(run.start, from) + owed
+      proof ticks_into_run(@runs, i, from, end, to)
+      proof ticks_into_run(@runs, i, from, end - 1us, to)
+      proof ticks_only_grow(@runs, from, end - 1us)
+      return end
+    }
+
+    owed -= ran
+  }
+
+  proof ticks_only_grow(@runs, from, to)
+  to
 }

@@ -1,9 +1,9 @@
-import ./batches { Addition, Sample }
-import ./fixtures { add, batch_of, draw, lab, palette }
+import ./batches { Addition, Batch, Sample }
+import ./fixtures { add, batch_of, draw, lab, minute, palette }
 
 // Gives each round's cause and minutes lost.
-fn lost(additions: [Addition], samples: [Sample]) -> List<Text> {
-  batch = batch_of(additions, samples)
+fn lost(additions: [Addition], samples: [Sample], unloaded: Moment? = none) -> List<Text> {
+  batch = Batch { ..batch_of(additions, samples), unloaded }
   history = rounds.split(batch)
   judged = verdicts.judge(batch.ticket, history, palette())
   count(batch.ticket, history, judged).map(loss => {
@@ -52,4 +52,14 @@ test "tinting a batch that has passed is lost" {
 test "only the last needed round's stirring is still owed" {
   shots = [add(1, "black", 300), add(6, "black", 300)]
   expect lost(shots, [draw(5), draw(10), draw(40)]) == ["", "", "premature 24"]
+}
+
+test "a never-sampled round loses its own stirring, less what an earlier round lacked" {
+  shots = [add(1, "black", 600), add(30, "black", 5), add(33, "black", 5)]
+  expect lost(shots, [draw(20)], minute(900)) == ["", "already_passed 13"]
+  expect lost(shots, [draw(5), draw(20)], minute(900)) == ["", "premature 9", "already_passed 13"]
+
+  hasty = [add(11, "black", 300), add(30, "black", 5)]
+  expect lost(hasty, [draw(10, lab(53.0, 0.0, 0.0)), draw(15)], minute(900))
+    == ["", "", "premature 4"]
 }

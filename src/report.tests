@@ -1,3 +1,4 @@
+import ./batches { Run }
 import ./fit { Estimate }
 import ./fixtures { add, batch_of, draw, lab, minute, palette }
 
@@ -39,8 +40,10 @@ test "a round that repeats an overshoot is avoidable, but isn't counted as undoi
 }
 
 test "the total is right even if the batches were unloaded 8,000 years later" {
+  // The shot is never stirred in, so its round lasts until the unloading.
   forgotten = Batch {
     ..batch_of([add(60, "black", 1)], [draw(20)]),
+    runs: [Run { start: minute(0), stop: minute(60) }],
     unloaded: minute(60 + 70_000_000 * 60),
   }
 

@@ -127,7 +127,8 @@ pub fn split(batch: Batch) -> List<Round> {
   }
 
   if next < additions.size {
-    end = batch.unloaded else additions[additions.size - 1].at
+    last_added = additions[additions.size - 1].at
+    end = batch.end_of_stirring(last_added, batch.unloaded else last_added)
     rounds.push(round_of(batch, next, additions.size, none, additions[next].at, end, stirred))
   }
 

@@ -23,7 +23,8 @@ test "additions after the last sample make a round that has none" {
   expect colorants(rounds) == ["red", "blue+red"]
   expect rounds[1].sample is none and not rounds[1].is_premature()
   expect (rounds[1].start, rounds[1].end) == (minute(30), minute(32))
-  expect split(Batch { ..batch, unloaded: minute(50) })[1].end == minute(50)
+  expect split(Batch { ..batch, unloaded: minute(50) })[1].end == minute(42)
+  expect split(Batch { ..batch, unloaded: minute(40) })[1].end == minute(40)
 }
 
 test "a batch that was neither tinted nor sampled has no rounds" {

@@ -48,3 +48,28 @@ pub proof fn ticks_join_up(runs: [Run], from: Moment, middle: Moment, to: Moment
   claim ticks_running(runs, from, middle) + ticks_running(runs, middle, to)
     == ticks_running(runs, from, to)
 }
+
+proof fn ticks_only_grow(runs: [Run], from: Moment, to: Moment) {
+  claim every at: Moment {
+    if from <= at <= to {
+      ticks_running(runs, from, at) <= ticks_running(runs, from, to)
+    }
+  } by {
+    if from <= at <= to { ticks_join_up(runs, from, at, to) }
+  }
+}
+
+// Partway through a run, the earlier ones count in full and the later ones not at all.
+proof fn ticks_into_run(runs: [Run], i: Int, from: Moment, at: Moment, to: Moment) {
+  require are_in_sequence(runs), 0 <= i < runs.size
+  require max(runs[i].start, from) <= at <= min(runs[i].stop else to, to)
+  claim ticks_running(runs, from, at)
+    == ticks_running(runs[..i], from, to) + at.micros() - max(runs[i].start, from).micros()
+
+  earlier_runs_have_stopped(runs, i)
+  runs_add_up(runs, from, at)
+  runs_add_up(runs[..i], from, to)
+  other_runs_add_nothing(runs, 0, i + 1, from, at)
+  prove runs[..i].sum(run => run.time_between(from, at))
+    == runs[..i].sum(run => run.time_between(from, to))
+}
