@@ -148,6 +148,7 @@ test "a last shot loses no time after the unloading" with scenarios {
       N-3        20 g       1          0         0        0          0        0.00
       0.10 h lost to avoidable rounds
         0.10 h tinting paint that was already within tolerance
+      Rounds not fully judged: 1, so more hours may have been lost
 
       """
   })

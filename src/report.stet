@@ -8,14 +8,16 @@ import ./story
 import ./wording { grams_text, hours_text, number_text }
 
 pub fn write(batches: [Batch], learned: Effects) -> Text {
-  claim if not batches.is_empty() { result.ends_with(totals_text(review_all(batches, learned))) }
+  claim if not batches.is_empty() {
+    result.ends_with(totals_text(review_all(batches, learned), learned))
+  }
 
   var text = effects_section(learned)
   reviews = review_all(batches, learned)
   for review in reviews { text.add("\n{story.tell(review, learned)}") }
   if not reviews.is_empty() {
     text.add("\nSummary\n{summary_table(reviews)}")
-    text.add(totals_text(reviews))
+    text.add(totals_text(reviews, learned))
   }
 
   text
@@ -70,7 +72,7 @@ fn summary_table(reviews: [Review]) -> Text {
   unicode.format_table(rows, [:left, :right, :right, :right, :right, :right, :right, :right])
 }
 
-fn totals_text(reviews: [Review]) -> Text {
+fn totals_text(reviews: [Review], learned: Effects) -> Text {
   claim result.starts_with("{hours_text(total_lost(reviews))} h lost to avoidable rounds\n")
 
   var causes = ""
@@ -79,7 +81,14 @@ fn totals_text(reviews: [Review]) -> Text {
     if lost > 0 { causes.add("  {hours_text(lost)} h {cause.label}\n") }
   }
 
-  "{hours_text(total_lost(reviews))} h lost to avoidable rounds\n{causes}"
+  caveat = unjudged_text(reviews, learned)
+  "{hours_text(total_lost(reviews))} h lost to avoidable rounds\n{causes}{caveat}"
+}
+
+fn unjudged_text(reviews: [Review], learned: Effects) -> Text {
+  count = reviews.sum(review => review.rounds_not_fully_judged(learned))
+  if count == 0 { return "" }
+  "Rounds not fully judged: {count}, so more hours may have been lost\n"
 }
 
 fn summary_row(review: Review) -> List<Text> {

@@ -53,6 +53,16 @@ test "the total is right even if the batches were unloaded 8,000 years later" {
   ]
 }
 
+test "a round that's not judged, not checked for overshoots or both is counted once" {
+  unjudged = batch_of([add(1, "pink", 1), add(2, "teal", 1), add(3, "red", 1)], [draw(20)])
+  unchecked = batch_of([add(1, "red", 1), add(6, "red", 1)], [draw(5)])
+  both = batch_of([add(1, "pink", 1)], [])
+  neither = [batch_of([], [draw(5)]), batch_of([add(30, "red", 1)], [draw(20)])]
+  expect summary(neither + [unjudged, unchecked, both])
+    .ends_with("\nRounds not fully judged: 4, so more hours may have been lost\n")
+  expect not summary(neither).contains("not fully judged")
+}
+
 test "an unknown effect is given with its reason, and no numbers" {
   estimate = Estimate { value: lab(-1.0, 2.0, 3.0), error: none }
   colorants: List<(Text, Effect)> = [

@@ -51,6 +51,15 @@ pub fn Review.grams(self) -> Grams {
   @rounds.sum(round => round.additions.sum(addition => addition.grams))
 }
 
+pub fn Review.rounds_not_fully_judged(self, learned: Effects) -> Int {
+  var count = 0
+  for i, round in @rounds {
+    if not verdicts.is_fully_judged(round, @verdicts[i], learned) { count += 1 }
+  }
+
+  count
+}
+
 pub fn Review.time_lost(self) -> Duration {
   claim result.micros() == micros_lost(@losses) by {
     durations_add_exactly(@losses, loss => loss?.time else 0s)

@@ -1,11 +1,11 @@
 // Tells one batch's story, round by round.
 import printf
-import ./batches { Batch, Sample, by_colorant }
+import ./batches { Batch, Sample }
 import ./effects { Effects }
 import ./overshoots { Overshoot }
 import ./review { Review }
 import ./rounds { Round }
-import ./verdicts { Verdict }
+import ./verdicts { Verdict, is_unchecked, unjudged_colorants }
 import ./wording {
   color_text, date_text, duration_text, grams_text, hours_text, number_text, time_text,
 }
@@ -74,12 +74,12 @@ fn sample_line(batch: Batch, sample: Sample) -> Text {
 
 fn findings(round: Round, verdict: Verdict, learned: Effects) -> List<Text> {
   var lines = List<Text>()
-  if round.trusted_color() is none {
-    if verdict.miss is some(miss) {
-      lines.push("well stirred, it would have read about ΔE {number_text(miss.length(), 1)}")
-    } else if not round.additions.is_empty() {
-      lines.push("not checked for overshoots, as its well-stirred color can't be estimated")
-    }
+  if round.trusted_color() is none and verdict.miss is some(miss) {
+    lines.push("well stirred, it would have read about ΔE {number_text(miss.length(), 1)}")
+  }
+
+  if is_unchecked(round, verdict) {
+    lines.push("not checked for overshoots, as its well-stirred color can't be estimated")
   }
 
   if verdict.repair is some(repair) {
@@ -90,7 +90,7 @@ fn findings(round: Round, verdict: Verdict, learned: Effects) -> List<Text> {
   }
 
   for overshoot in verdict.overshoots { lines.push(overshoot_line(overshoot)) }
-  unknown = by_colorant(round.additions).keys().filter(colorant => learned.of(colorant) is none)
+  unknown = unjudged_colorants(round, learned)
   if not unknown.is_empty() {
     lines.push("not judged, for lack of a known effect: {unknown.join(", ")}")
   }

@@ -13,6 +13,19 @@ pub data Repair { undoing: List<Undo>, is_whole_round: Bool }
 // `miss` is how far from the target the round left the paint, once well stirred, if that's known.
 pub data Verdict { miss: Color?, overshoots: List<Overshoot>, repair: Repair? }
 
+// Something was added, but there's no well-stirred color in which to look for an overshoot.
+pub fn is_unchecked(round: Round, verdict: Verdict) -> Bool {
+  verdict.miss is none and not round.additions.is_empty()
+}
+
+pub fn unjudged_colorants(round: Round, learned: Effects) -> List<Text> {
+  by_colorant(round.additions.filter(addition => learned.of(addition.colorant) is none)).keys()
+}
+
+pub fn is_fully_judged(round: Round, verdict: Verdict, learned: Effects) -> Bool {
+  not is_unchecked(round, verdict) and unjudged_colorants(round, learned).is_empty()
+}
+
 spec fn has_overshot(verdicts: [Verdict], round: Int) -> Bool {
   0 <= round < verdicts.size and not verdicts[round].overshoots.is_empty()
 }
