@@ -13,6 +13,11 @@ pub data Estimate { value: Color, error: F64? }
 // equation typically misses.
 pub data Solution { estimates: List<Estimate?>, scatter: F64? }
 
+// A fit that leaves out each unknown whose amounts are a combination of others'. That changes no
+// miss, and keeps huge numbers out of `inverse`, which inverts the normal equations of the rest.
+// `spare` is how many more equations there are than unknowns that were kept.
+pub data Reduced { misses: List<Color>, inverse: List<List<F64>>, spare: Int }
+
 // A pivot below this is rounding error, and its column is a combination of earlier ones. Sweeping
 // with this in its place gives every unknown in the combination a huge variance. Each equation
 // that's added up brings a little more error.
@@ -32,7 +37,7 @@ data System { matrix: List<List<F64>>, right: List<Color>, scales: List<F64>, ra
 // Every unknown has to have a term in some equation.
 pub fn solve(unknowns: Size, equations: [Equation]) -> Solution {
   system = solved_system(unknowns, equations)
-  values = List.filled_by(unknowns, k => system.right[k].times(1.0 / system.scales[k]))
+  values = system.values()
   spare = equations.size - system.rank
   scatter = if spare > 0 {
     some((squared_misses(equations, values) / F64(spare)).sqrt())
@@ -50,6 +55,18 @@ pub fn solve(unknowns: Size, equations: [Equation]) -> Solution {
   })
 
   Solution { estimates, scatter }
+}
+
+pub fn reduce(unknowns: Size, equations: [Equation]) -> Reduced {
+  system = solved_system(unknowns, equations, drops_combinations: true)
+  values = system.values()
+  Reduced {
+    misses: equations.map(equation => equation.miss(values)),
+    inverse: List.filled_by(unknowns, i => {
+      List.filled_by(unknowns, j => system.matrix[i][j] / (system.scales[i] * system.scales[j]))
+    }),
+    spare: equations.size - system.rank,
+  }
 }
 
 // Gives each set of unknowns the same weight, shared equally among its equations. Otherwise large
@@ -70,13 +87,23 @@ fn evenly_weighted(equations: [Equation]) -> List<Equation> {
 }
 
 // Afterward, the diagonal has the factor by which each unknown's variance is inflated.
-fn solved_system(unknowns: Size, equations: [Equation]) -> System {
+fn solved_system(
+  unknowns: Size,
+  equations: [Equation],
+  drops_combinations: Bool = false,
+) -> System {
   var system = system_of(unknowns, equations)
+  least = least_pivot(equations.size)
 
   // The smallest pivots come last, as they magnify the rounding errors in all that follow them.
   var waiting = List.filled_by(unknowns, k => k)
   while waiting.find_max_by(k => system.matrix[k][k]) is some(at) {
-    system.sweep(waiting.remove(at), least_pivot(equations.size))
+    k = waiting.remove(at)
+    if drops_combinations and system.matrix[k][k] <= least {
+      system.leave_out(k)
+    } else {
+      system.sweep(k, least)
+    }
   }
 
   system
@@ -121,11 +148,26 @@ fn System.sweep(edit self, k: Int, least: F64) {
   }
 }
 
+fn System.leave_out(edit self, k: Int) {
+  for edit row in @matrix { row[k] = 0.0 }
+  for edit cell in @matrix[k] { cell = 0.0 }
+  @right[k] = no_change
+}
+
+fn System.values(self) -> List<Color> {
+  List.filled_by(@right.size, k => @right[k].times(1.0 / @scales[k]))
+}
+
+fn Equation.miss(self, values: [Color]) -> Color {
+  var miss = @change
+  for term in @terms { miss = miss.minus(values[term.unknown].times(term.amount)) }
+  miss
+}
+
 fn squared_misses(equations: [Equation], values: [Color]) -> F64 {
   var total = 0.0
   for equation in equations {
-    var miss = equation.change
-    for term in equation.terms { miss = miss.minus(values[term.unknown].times(term.amount)) }
+    miss = equation.miss(values)
     total += miss.dot(miss)
   }
 
