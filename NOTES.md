@@ -1,6 +1,8 @@
 # Notes
 
 ## Open questions about the spec
+- **Should two trusted samples with nothing added between them count toward a CHECK?** They don't, as
+  that lesson isn't in the fit or the typical miss. So a repeat sample doesn't expose a typo.
 - **Is the night lost if the mixer stops before a last shot is stirred in?** It is, as the round then
   ends at the unloading. So 14 of 15 minutes' stirring can lose 14 hours, where all 15 lose 0.25.
 

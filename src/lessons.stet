@@ -16,6 +16,10 @@ pub spec fn trusted_samples(batch: Batch) -> List<Sample> {
   batch.samples.filter(sample => is_stirred_in(batch, sample.drawn))
 }
 
+pub spec fn trusted_readings(batch: Batch) -> List<(Moment, Color)> {
+  trusted_samples(batch).map(sample => (sample.drawn, sample.color))
+}
+
 pub spec fn added_between(batch: Batch, start: Moment, end: Moment) -> List<Addition> {
   batch.additions.filter(addition => start <= addition.at < end)
 }

@@ -84,6 +84,7 @@ proof fn same_readings_teach_alike(
 pub proof fn teach_alike(batch: Batch, other: Batch) {
   require agree_when_stirred(batch, other)
   claim identical(taught_by(batch), taught_by(other))
+  claim identical(trusted_readings(batch), trusted_readings(other))
 
   same_samples_are_trusted(batch, other, batch.samples.size)
   same_readings_teach_alike(batch, other, trusted_samples(batch), trusted_samples(other))
