@@ -18,6 +18,58 @@ test "the example's report" with scenarios {
   })
 }
 
+fn report_with_typo(right: Str, wrong: Str) -> Text {
+  write_file("l", lab_log.replace(right, wrong))
+  outcome = run_command("m d l")
+  expect outcome.exit_code == 0
+  outcome.stdout
+}
+
+test "a typo that hides every loss is named, and still counts in full" with scenarios {
+  with_example(() => {
+    text = report_with_typo("78.37", "87.37")
+    expect text.count("lost in the scatter") == 4
+    expect text.lines()[6..9] == [
+      "A lesson is typically ΔE 5.52 from what these effects predict.",
+      "CHECK: batch A-101's 07:15 sample read (87.37, -4.48, -13.04), but (78.40, -4.53, -13.01) would fit best",
+      "",
+    ]
+
+    expect text.lines().last_items(2) == [
+      "0.00 h lost to avoidable rounds",
+      "Rounds not fully judged: 13, so more hours may have been lost",
+    ]
+  })
+}
+
+test "a typo is named with the readings that would explain as much" with scenarios {
+  with_example(() => {
+    text = report_with_typo("-9.49", "-4.49")
+    expect text.lines()[6..11] == [
+      "A lesson is typically ΔE 1.57 from what these effects predict.",
+      "CHECK: batch A-101's 06:25 sample read (79.62, -3.63, -10.61), but (79.60, -3.57, -14.62) would fit best",
+      "CHECK: batch A-104's 10:25 sample read (81.52, -2.43, -6.47), but (81.54, -2.51, -1.45) would fit best",
+      "CHECK: batch A-104's 12:45 sample read (79.98, -3.57, -4.49), but (79.96, -3.49, -9.51) would fit best",
+      "",
+    ]
+
+    expect text.lines().last_items(3) == [
+      "1.63 h lost to avoidable rounds",
+      "  1.63 h mending an overshoot",
+      "Rounds not fully judged: 6, so more hours may have been lost",
+    ]
+  })
+}
+
+test "a typo that's within the tolerance isn't named" with scenarios {
+  with_example(() => {
+    text = report_with_typo("78.37", "78.87")
+    expect text.lines()[6..8]
+      == ["A lesson is typically ΔE 0.29 from what these effects predict.", ""]
+    expect text.cut_text("Summary").1 == example_report.cut_text("Summary").1
+  })
+}
+
 test "a bad log exits with 1, and a bad command line or a missing file with 2" with scenarios {
   with_example(() => {
     expect run_command("m l d") == CommandResult {

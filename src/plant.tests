@@ -2,6 +2,7 @@
 // against what really happened. The plant calls none of the program's code.
 import random
 import time
+import ./checks
 import ./effects
 import ./logs
 import ./report
@@ -193,6 +194,44 @@ test "the order of the rows changes nothing" (seed: u64) {
   rng.shuffle(edit plant.dispenser)
   rng.shuffle(edit plant.lab)
   expect plant.report() == in_order
+}
+
+// The laboratory's row at `position` gets a lightness that's 30 too high.
+fn Plant.mistype(edit self, position: Int) {
+  var cells: List<Text> = @lab[position].split(',').map(cell => "{cell}")
+  cells[3] = "{(cells[3].to_float() else panic("it's a number")) + 30.0}"
+  @lab[position] = cells.join(",")
+}
+
+test "a lone typo that upsets the fit is named with its true color, whatever else varies" (
+  seed: u64,
+) {
+  var plants = [Plant(seed, 1), Plant(seed, 2)]
+  for edit plant in plants {
+    for batch in 0..8 { plant.run_chaotic_batch(batch) }
+  }
+
+  truth = plants[0].read().0.map(review => review.batch)
+  expect checks.find(truth).is_empty()
+  if plants[0].lab.is_empty() { return }
+
+  var rng = random.new(seed)
+  position = rng.below(plants[0].lab.size)
+  for edit plant in plants { plant.mistype(position) }
+  rng.shuffle(edit plants[1].lab)
+  (reviews, learned) = plants[0].read()
+  found = checks.find(reviews.map(review => review.batch))
+  expect found == checks.find(plants[1].read().0.map(review => review.batch))
+
+  // The typo makes all the misses, so its gain is at least the square of the typical one.
+  sample = truth.flat_map(batch => batch.samples)[position]
+  scatter = learned.scatter else 0.0
+  if scatter < 1.0e-6 { expect found.is_empty() }
+  if scatter > 1.0 {
+    expect found.any(
+      check => check.drawn == sample.drawn and check.best.minus(sample.color).length() < 1.0e-3
+    )
+  }
 }
 
 // Each round takes an hour. The first adds most of a recipe, and the next ones each complete one of

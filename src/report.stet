@@ -1,18 +1,23 @@
-// Puts the report together: the colorants' effects, each batch's story, and the totals.
+// Puts the report together: the effects, the readings to check, each batch's story, and the totals.
+import printf
 import unicode
 import ./batches { Batch }
+import ./checks { Check }
 import ./effects { Effect, Effects }
 import ./losses { Cause }
 import ./review { Review, total_lost, total_lost_to }
 import ./story
-import ./wording { grams_text, hours_text, number_text }
+import ./wording { color_text, grams_text, hours_text, number_text, time_text }
 
 pub fn write(batches: [Batch], learned: Effects) -> Text {
+  // The effects and the totals are the same whichever readings get a CHECK.
+  claim result.starts_with(effects_section(learned))
   claim if not batches.is_empty() {
     result.ends_with(totals_text(review_all(batches, learned), learned))
   }
 
   var text = effects_section(learned)
+  for check in checks.find(batches) { text.add(check_line(batches[check.batch], check)) }
   reviews = review_all(batches, learned)
   for review in reviews { text.add("\n{story.tell(review, learned)}") }
   if not reviews.is_empty() {
@@ -61,6 +66,12 @@ fn effect_cells(effect: Effect) -> List<Text> {
 }
 
 fn unknown_cells(reason: Str) -> List<Text> { ["?", "?", "?", reason] }
+
+fn check_line(batch: Batch, check: Check) -> Text {
+  name = printf.replace_control_chars(batch.name)
+  sample = "batch {name}'s {time_text(batch, check.drawn)} sample"
+  "CHECK: {sample} read {color_text(check.reading)}, but {color_text(check.best)} would fit best\n"
+}
 
 fn summary_table(reviews: [Review]) -> Text {
   var rows: List<List<Text>> = [

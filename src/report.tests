@@ -82,3 +82,13 @@ test "an unknown effect is given with its reason, and no numbers" {
 
     """
 }
+
+test "a CHECK writes its batch's name and its time as the story does" {
+  shots = [add(25, "black", 100), add(45, "black", 100)]
+  samples = [draw(20, lab(52.0, 0.0, 0.0)), draw(40, lab(60.0, 0.0, 0.0)), draw(70)]
+  batches = [Batch { ..batch_of(shots, samples), name: "B\u{1b}", utc_offset: -60 }]
+  expect write(batches, effects.learn(batches)).lines()[5..7] == [
+    "CHECK: batch B\u{fffd}'s 23:40 sample read (60.00, 0.00, 0.00), but (51.00, 0.00, 0.00) would fit best",
+    "CHECK: batch B\u{fffd}'s 1970-01-01 00:10 sample read (50.00, 0.00, 0.00), but (68.00, 0.00, 0.00) would fit best",
+  ]
+}

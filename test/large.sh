@@ -24,3 +24,23 @@ awk 'BEGIN {
 [ "$(grep -c 'OVERSHOOT: about 375 g of the 1000 g of dark' report)" = 50000 ]
 [ "$(grep -c 'UNDO: the 3000 g of white' report)" = 50000 ]
 grep -qx '37500.00 h lost to avoidable rounds' report
+[ "$(grep -c '^CHECK' report)" = 0 ]
+
+# One of the 150,000 readings has a typo.
+sed 's/,B25000,77,/,B25000,97,/' lab.csv > typo.csv
+timeout 40 "$PROGRAM" mixer.csv dispenser.csv typo.csv > report
+colors='read (97.00, 0.00, 0.00), but (77.00, 0.00, 0.00) would fit best'
+[ "$(grep '^CHECK' report)" = "CHECK: batch B25000's 07:15 sample $colors" ]
+
+# The same batches take turns in one mixer, each on its own day.
+for log in mixer dispenser lab; do
+  awk -F , -v OFS=, 'NR > 1 {
+    n = substr($2 ~ /^B/ ? $2 : $3, 2)
+    day = sprintf("%d-%02d-%02d", 2000 + n / 336, 1 + n / 28 % 12, 1 + n % 28)
+    for (i = 1; $i ~ /Z$/; i++) $i = day substr($i, 11)
+    if ($3 == "load") $4 = "M1"
+  } 1' "$log.csv" > "daily_$log.csv"
+done
+
+timeout 40 "$PROGRAM" daily_mixer.csv daily_dispenser.csv daily_lab.csv > report
+grep -qx '37500.00 h lost to avoidable rounds' report
