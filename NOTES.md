@@ -61,6 +61,9 @@
   single best color is skipped.
 - A sample gets a CHECK if its gain is at least 99% of the greatest in the logs, above its batch's
   tolerance squared, and above 25 times the square of the typical miss with its best color in place.
+- Colorants whose doses keep a ratio to about a millionth count as one, as in the typical miss. A gain
+  within a billionth of a limit counts as equal to it.
+- A CHECK of a sample with several readings gives their mean.
 - CHECK lines come straight after "A lesson is typically…", in the stories' order.
 
 ### Marks and hours

@@ -2,7 +2,7 @@
 
 A command that rebuilds each paint batch's rounds of tinting and measuring from the mixer, dispenser
 and laboratory logs. It learns what each colorant does, tells each batch's story, and marks
-overshoots, additions that only undid them, premature samples and the hours lost.
+overshoots, additions that only undid them, premature samples, wild readings and the hours lost.
 
     stet build -o tmp/shade
     tmp/shade example/mixer.csv example/dispenser.csv example/lab.csv
@@ -34,7 +34,7 @@ Each is a CSV file with a header. Rows and columns may be in any order, and othe
 An `event` is `load`, `start`, `stop` or `unload`, and only a `load` fills the columns after it.
 Times give their offset from UTC, as in `2027-01-04T08:30:00+01:00`. A color is three numbers, such as
 CIELAB's. ΔE is the straight distance from the target, and a batch passes when that's at most
-`tolerance`.
+`tolerance`. Logs that have two batches in one mixer at once are refused.
 
 ## The report
 - A **round** is a sample and the additions that it was the first to contain.
@@ -47,8 +47,22 @@ CIELAB's. ΔE is the straight distance from the target, and a batch passes when 
   for otherwise.
 - A round is **avoidable** if it only mended an overshoot, only repeated a premature sample, or tinted
   paint that was already within tolerance.
+- A **CHECK** names a trusted reading that fits the lessons very badly, and the color that would fit
+  best. The reading still counts in full. With 87.37 typed for 78.37, the example gives:
+
+      CHECK: batch A-101's 07:15 sample read (87.37, -4.48, -13.04), but (78.40, -4.53, -13.01) would fit best
+- A round is **not fully judged** if it says "not judged" or "not checked for overshoots". If there are
+  any, the last line counts them, since more hours may have been lost.
 
 [NOTES.md](NOTES.md) has the finer rules.
+
+## Limits
+- Only the worst-fitting reading and its near ties are named, so correct it and run again. A short log
+  can hide a typo, and a CHECK can also mean a failed shot or a different paint.
+- Effects are the same for all paints, so give it the logs of similar ones.
+- Where an excess does another colorant's work, hours lost can be too few, and a needed shot can be
+  marked as an overshoot.
+- With times in whole minutes, a shot made just before a draw can fall in the next round.
 
 ## How sure it is
 **Proved,** for every run that gives a report, with where each proof stops:
@@ -66,7 +80,13 @@ CIELAB's. ΔE is the straight distance from the target, and a batch passes when 
   and a known effect is the fit's estimate for that colorant. Subtracting colors, the fit itself and
   which effects it leaves unknown are only tested.
 - **Premature samples teach nothing.** Whatever they read, and however late any sample was measured,
-  the same effects are learned.
+  the same effects are learned, and the same readings get a CHECK, with the same best colors.
+- **A CHECK changes no effect or total of hours.** The marks are worked out without the CHECKs too, but
+  there's no claim about the stories' text. Which readings get one, and their best colors, is only tested.
+- **Mixers.** No two batches are in one mixer at once, and no moment of a mixer's time is in two
+  rounds, so none is lost twice. That a refusal names the right batches and line is only tested.
+- **Never-sampled rounds.** One lasts from its first addition until the mixer has run for the required
+  time since its last, or until the unloading if that's sooner. With no unloading, it ends at its last.
 - **Undos.** An undo always points to an earlier round of its batch that is marked as an overshoot.
   That it's the right one, and which rounds count as overshoots, undos or avoidable, is only tested.
 - **Hours.** A batch's rounds don't overlap, and none loses more time than it took. A batch loses no
@@ -83,7 +103,7 @@ panic, that the order of the rows changes nothing, and the command's files and e
 - A simulated plant checks the rounds, the stirring and the effects against what really happened.
 - It also makes known mistakes with eight colorants, in thirteen plans of tinting and mending, and
   checks each round's overshoots and their size, its undos and its lost time. Where an excess does part
-  of another colorant's work, it only checks the marks up to the overshoot (see NOTES.md).
+  of another colorant's work, it only checks the marks up to the overshoot (see Limits).
 - Batches with several overshoots in the paint at once, from 1 to 30 times the tolerance, check each
   mark in the story and the round that each undo names.
 - Which effects the fit leaves unknown is compared with exact arithmetic, on all small sets of three
@@ -91,5 +111,11 @@ panic, that the order of the rows changes nothing, and the command's files and e
   apart, and a pair in a fixed ratio never is.
 - The color that's estimated for a premature sample is checked against colorants that are off their
   usual strength.
-- A script runs 50,000 batches, which take about a second and 170 MB, and another runs one batch of
-  200,000 rounds. The fit's time grows with the cube of the number of colorants: 1,000 take seconds.
+- Best colors and gains are compared with fitting again from scratch, on drawn lessons. Each of a
+  CHECK's three limits is tried from both sides, and a typo in the simulated plant has to be named with
+  its true color. If two colorants' doses keep a ratio to about five digits, rounding can put a best
+  color off by about a ten-thousandth of the typo.
+- Drawn timetables with many ties are refused just when two batches are in one mixer at once.
+- A script runs 50,000 batches, which take about a second and 170 MB, and runs them again with a typo
+  and in a single mixer. Another runs one batch of 200,000 rounds.
+  The fit's time grows with the cube of the number of colorants: 1,000 take seconds.

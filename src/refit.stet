@@ -2,13 +2,13 @@
 //
 // Shifting a reading adds the shift to one equation's change and takes it from another's. The
 // unknowns would absorb part of that, and the rest would go into the misses. So the sum of squared
-// misses would grow by 2 × slope · shift + curvature × |shift|², which is least at shift = -slope /
-// curvature.
+// misses would grow by
+//   2 × slope · shift + curvature × |shift|²
+// which is least when the shift is -slope / curvature.
 import ./color { Color, no_change }
 import ./fit { Equation, Reduced }
 
-// A reading's part in an equation's change: 1 if the change ends at it, and -1 if it starts from
-// it.
+// `sign` is 1 if the equation's change ends at the reading, and -1 if it starts from it.
 pub data Part { equation: Int, sign: F64 }
 
 // Adding `shift` to the reading lowers the sum of squared misses by `gain`, which is the most that
