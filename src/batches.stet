@@ -141,9 +141,10 @@ pub fn Batch.end_of_stirring(self, from: Moment, to: Moment) -> Moment {
     ran = run.time_between(from, to)
     if ran >= owed {
       end = max(run.start, from) + owed
+
+      // The stirring is complete at `end`, and wasn't a microsecond earlier.
       proof ticks_into_run(@runs, i, from, end, to)
       proof ticks_into_run(@runs, i, from, end - 1us, to)
-      proof ticks_only_grow(@runs, from, end - 1us)
       return end
     }
 

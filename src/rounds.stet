@@ -112,6 +112,10 @@ pub fn split(batch: Batch) -> List<Round> {
     invariant rounds.flat_map(round => round.additions) == additions[..next]
     invariant start == if done == 0 { batch.loaded } else { batch.samples[done - 1].drawn }
 
+    // Each round starts where the last one ended, so none overlap.
+    invariant if rounds.last() is some(last) { last.end == start }
+    invariant every i in 1..rounds.size { rounds[i - 1].end <= rounds[i].start }
+
     // `next` divides the additions at the latest draw, which is why round_of finds the right one to
     // count the stirring from.
     invariant every i, addition in additions { (addition.at < start) == (i < next) }

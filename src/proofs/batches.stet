@@ -54,8 +54,6 @@ proof fn ticks_only_grow(runs: [Run], from: Moment, to: Moment) {
     if from <= at <= to {
       ticks_running(runs, from, at) <= ticks_running(runs, from, to)
     }
-  } by {
-    if from <= at <= to { ticks_join_up(runs, from, at, to) }
   }
 }
 
