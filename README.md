@@ -113,8 +113,7 @@ panic, that the order of the rows changes nothing, and the command's files and e
   usual strength.
 - Best colors and gains are compared with fitting again from scratch, on drawn lessons. Each of a
   CHECK's three limits is tried from both sides, and a typo in the simulated plant has to be named with
-  its true color. If two colorants' doses keep a ratio to about five digits, rounding can put a best
-  color off by about a ten-thousandth of the typo.
+  its true color.
 - Drawn timetables with many ties are refused just when two batches are in one mixer at once.
 - A script runs 50,000 batches, which take about a second and 170 MB, and runs them again with a typo
   and in a single mixer. Another runs one batch of 200,000 rounds.

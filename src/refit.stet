@@ -20,9 +20,10 @@ data Parabola { slope: Color, curvature: F64 }
 // A curvature below this is rounding error. The unknowns absorb any shift, so none is the best.
 const least_curvature = 1.0e-14
 
-// Below this, rounding may spoil the curvature that `quick_parabola` gives. For each unknown, at
-// most about four readings can be below it, so the careful way is seldom needed.
+// Beyond either limit, rounding may spoil what `quick_parabola` gives. The careful way visits every
+// equation, but in a long log only a few readings for each unknown can be beyond them.
 const least_quick_curvature = 0.1
+const most_quick_error = 1.0e-7
 
 // Returns each reading's best correction, or none if it has no single best.
 pub fn best_corrections(
@@ -46,9 +47,19 @@ pub fn best_corrections(
 fn parabola_of(parts: [Part], equations: [Equation], fitted: Reduced) -> Parabola? {
   if fitted.spare <= 0 { return none }
   quick = quick_parabola(parts, equations, fitted)
-  if quick.curvature >= least_quick_curvature { return quick }
-  if quick.curvature.abs() < least_curvature { return none }
+  if parts.all(own => rounding_error(equations[own.equation], fitted) <= most_quick_error) {
+    if quick.curvature >= least_quick_curvature { return quick }
+    if quick.curvature.abs() < least_curvature { return none }
+  }
+
   careful_parabola(parts, equations, fitted)
+}
+
+// Says roughly how far off an equation's `influence` may be. That's up to 0.0001 if two unknowns'
+// amounts nearly follow each other.
+fn rounding_error(equation: Equation, fitted: Reduced) -> F64 {
+  F64.epsilon()
+    * equation.terms.sum(term => term.amount.powi(2) * fitted.inverse[term.unknown][term.unknown])
 }
 
 // Looks only at the reading's own equations, and subtracts what the unknowns absorb.
@@ -74,9 +85,7 @@ fn influence(equation: Equation, other: Equation, fitted: Reduced) -> F64 {
   })
 }
 
-// Finds what a shift of 1 would add to every equation's miss. If two unknowns' amounts nearly
-// follow each other, the inverse may have only four good digits, so each pass mends what the last
-// one left.
+// Finds what a shift of 1 would add to every equation's miss. Each pass mends the last's rounding.
 fn careful_parabola(parts: [Part], equations: [Equation], fitted: Reduced) -> Parabola? {
   var added = List.filled(equations.size, 0.0), curvature = 0.0
   for own in parts { added[own.equation] = own.sign }

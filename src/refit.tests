@@ -126,3 +126,27 @@ test "a pair whose ratio is fixed but for rounding doesn't invent a best correct
   expect shifts(rows, lightnesses) == ["none", "none", "1.50", "-0.60", "1.00"]
   expect_as_refitting(rows, lightnesses.map(l => lab(l, 0.0, 0.0)), 1.0e-3)
 }
+
+fn expect_sharp_correction(seed: u64) {
+  var rng = random.new(seed)
+  rows: List<List<F64>> = List.filled_by(8, _ => {
+    grams = F64(10 * rng.between(1, 30))
+    [grams / 100.0, (grams * 1000.0 / 3.0).round() / 100_000.0, rng.float(), rng.float()]
+  })
+
+  var readings: List<Color> = [no_change]
+  for i, row in rows {
+    readings.push(readings[i].plus(lab(20.0 * row.sum(), 0.0, 0.0)))
+  }
+
+  best = corrections_along(rows, shifted(readings, 4, lab(2.0, 0.0, 0.0)))[4] else return
+  expect (best.shift.l + 2.0).abs() < 0.005
+}
+
+test "a pair whose ratio is fixed but for rounding doesn't blur a best correction" (seed: u64) {
+  expect_sharp_correction(seed)
+}
+
+test "a correction that the quick way would miss by 0.005 is sharp" {
+  expect_sharp_correction(18296490089520952743)
+}
