@@ -84,7 +84,8 @@ CIELAB's. ΔE is the straight distance from the target, and a batch passes when 
 - **A CHECK changes no effect or total of hours.** The marks are worked out without the CHECKs too, but
   there's no claim about the stories' text. Which readings get one, and their best colors, is only tested.
 - **Mixers.** No two batches are in one mixer at once, and no moment of a mixer's time is in two
-  rounds, so none is lost twice. That a refusal names the right batches and line is only tested.
+  rounds, so none is lost twice. When a batch leaves, and that a refusal names the right batches and
+  line, is only tested.
 - **Never-sampled rounds.** One lasts from its first addition until the mixer has run for the required
   time since its last, or until the unloading if that's sooner. With no unloading, it ends at its last.
 - **Undos.** An undo always points to an earlier round of its batch that is marked as an overshoot.
