@@ -1,10 +1,11 @@
 # Notes
 
 ## Open questions about the spec
-- **Should two trusted samples with nothing added between them count toward a CHECK?** They don't, as
-  that lesson isn't in the fit or the typical miss. So a repeat sample doesn't expose a typo.
-- **Is the night lost if the mixer stops before a last shot is stirred in?** It is, as the round then
-  ends at the unloading. So 14 of 15 minutes' stirring can lose 14 hours, where all 15 lose 0.25.
+- **Is a strong batch's prediction made "by known effects alone"?** It's taken to be, as the ticket's
+  case needs: only colorants with known effects are used, each multiplied by the batch's strength.
+- **With `stir_minutes` of 0, should a sample wait for the minute after a shot?** It doesn't. A shot at
+  10:25:00 gives `sample from 10:25`, and a sample logged at 10:25:00 doesn't contain it. The advice is
+  then to sample again.
 
 ## Rules that must always hold
 1. A reading belongs to the moment its sample was drawn, however late it was measured.
@@ -13,8 +14,13 @@
 4. The program never gives an effect that the logs can't tell apart from another colorant's.
 5. An addition is only said to undo an overshoot if there was one earlier in the same batch.
 6. No moment of a mixer's time is lost twice, and a batch never loses more time than it spent there.
-7. The order of the rows in a log changes nothing in the report.
+7. The order of the rows in a log changes nothing in the report or the advice.
 8. A CHECK changes no effect, mark or hour, and what a premature sample read never changes a CHECK.
+9. Advice to add or unload rests on a trusted sample that contains everything dispensed into the batch.
+10. What a premature sample read never changes any advice.
+11. The advised grams, exactly as printed, are predicted to bring the batch within tolerance, by known
+    effects alone.
+12. A sample drawn as advised is never premature.
 
 ## Other rules
 ### Logs
@@ -41,6 +47,7 @@
 - Additions after the last sample make a round that's "never sampled". It lasts from the first of them
   until the mixer has run for the required stirring since the last, or to the unloading if that comes
   first. If the batch isn't unloaded, it ends at the last of them.
+- So if the mixer stops before a last shot is stirred in, its round lasts until the unloading.
 
 ### Effects
 - A batch is judged with hindsight, so a later batch can teach an effect that explains an earlier one.
@@ -59,6 +66,8 @@
 - A trusted sample's best color is the one that, in place of its reading, would give the refitted
   lessons the least sum of squared misses. Its gain is how much that sum would fall. A sample with no
   single best color is skipped.
+- Two trusted samples with nothing added between them don't count toward a CHECK, as that lesson isn't
+  in the fit or the typical miss. So a repeat sample doesn't expose a typo.
 - A sample gets a CHECK if its gain is at least 99% of the greatest in the logs, above its batch's
   tolerance squared, and above 25 times the square of the typical miss with its best color in place.
 - Colorants whose doses keep a ratio to about a millionth count as one, as in the typical miss. A gain
@@ -93,3 +102,16 @@
 - A batch's first round is never avoidable, and nor is sampling again after a trusted sample.
 - Each round that says "not judged" or "not checked for overshoots" counts once as not fully judged.
   If there are any, the report's last line gives their number.
+
+### Advice
+- Advice comes from the logs alone, and not from the clock, so `sample from` may name a time that's past.
+- Batches that were loaded into one mixer at the same moment are all waiting, unless they're unloaded.
+- The time to sample from, and the stirring that's lacking, are rounded up to whole minutes.
+- An amount that's halfway between two tenths of a gram is rounded up.
+- A set of colorants has no single best amounts if, to about a billionth, two of their effects lie on
+  one line or three in one plane.
+- A prediction within a billionth of the tolerance, or of half of it, counts as within it. A strength
+  within a billionth of 1.1 counts as 1.1.
+- No amount is advised that's too large for the dispenser's log, which is about 9 billion tonnes.
+- A batch's strength is used unrounded, and has no upper limit. Its own lessons count toward the effects
+  too. If the colorants cancel out in each of its lessons, it has no strength.
