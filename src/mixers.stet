@@ -47,3 +47,21 @@ pub fn find_clash(batches: [Batch]) -> (Int, Int)? {
 
   none
 }
+
+// Returns the positions of the batches that aren't unloaded, and have no later load in their mixer.
+pub fn waiting(batches: [Batch]) -> List<Int> {
+  var last_loads = Map<Text, Moment>()
+  for batch in batches {
+    edit last = last_loads.get_or_insert(batch.ticket.mixer, batch.loaded)
+    last = max(last, batch.loaded)
+  }
+
+  var positions = List<Int>()
+  for i, batch in batches {
+    if batch.unloaded is none and batch.loaded == last_loads[batch.ticket.mixer] {
+      positions.push(i)
+    }
+  }
+
+  positions
+}
