@@ -61,6 +61,8 @@ pub fn Ticket.miss(self, color: Color) -> Color { color.minus(@target) }
 // The margin lets 51.1 be within 1 of 50.1, as it isn't in floating point.
 pub fn Ticket.allows(self, miss: Color) -> Bool { miss.length() <= @tolerance + 1.0e-9 }
 
+pub fn Ticket.half_allows(self, miss: Color) -> Bool { miss.length() <= @tolerance / 2.0 + 1.0e-9 }
+
 // A difference of less than a tenth of the tolerance isn't worth a mention.
 pub fn Ticket.is_closer(self, miss: Color, other_miss: Color) -> Bool {
   other_miss.length() - miss.length() >= @tolerance / 10.0

@@ -18,6 +18,15 @@ pub fn Color.times(self, factor: F64) -> Color {
 
 pub fn Color.dot(self, other: Color) -> F64 { @l * other.l + @a * other.a + @b * other.b }
 
+// The result is at right angles to both.
+pub fn Color.cross(self, other: Color) -> Color {
+  Color {
+    l: @a * other.b - @b * other.a,
+    a: @b * other.l - @l * other.b,
+    b: @l * other.a - @a * other.l,
+  }
+}
+
 pub fn Color.length(self) -> F64 { @dot(self).sqrt() }
 
 expect Color { l: 52.0, a: 3.0, b: -7.0 }.minus(Color { l: 50.0, a: 0.0, b: -1.0 }).length() == 7.0

@@ -1,0 +1,112 @@
+// Chooses up to three colorants, and their grams, to bring a batch's color to its target.
+import ./batches { Grams, Kilograms, Ticket, dose }
+import ./color { Color }
+import ./effects { Effects }
+
+pub data Shot { colorant: Text, grams: Grams }
+
+// The shots are in order of name. `miss` is how far from the target they should leave the color.
+pub data Mix { shots: List<Shot>, miss: Color }
+
+// A colorant with a known effect, which has been multiplied by the batch's strength.
+data Tint { colorant: Text, effect: Color }
+
+// `miss` is the last sample's, and the tints are in order of name.
+data Search { ticket: Ticket, miss: Color, tints: List<Tint> }
+
+const most_grams_per_kilogram = 100
+
+// Three effects that span less than this share of the most that they could are in one plane, but
+// for rounding error.
+const least_volume = 1.0e-9
+
+// Returns the usable mix that's preferred to all others, for paint that has this miss.
+pub fn best(ticket: Ticket, miss: Color, learned: Effects, strength: F64) -> Mix? {
+  tints = learned.colorants.keys().sorted().filter_map(colorant => {
+    Tint { colorant, effect: (try learned.of(colorant)).times(strength) }
+  })
+
+  search = Search { ticket, miss, tints }
+
+  // Smaller sets come first, and then earlier names, so a later set has to be better to be chosen.
+  var chosen: Mix? = none
+  for i in 0..tints.size { search.consider([i], edit chosen) }
+  if chosen is some(mix) and ticket.half_allows(mix.miss) { return chosen }
+
+  for i in 0..tints.size {
+    for j in i + 1..tints.size { search.consider([i, j], edit chosen) }
+  }
+
+  if chosen is some(mix) and ticket.half_allows(mix.miss) { return chosen }
+
+  for i in 0..tints.size {
+    for j in i + 1..tints.size {
+      for k in j + 1..tints.size { search.consider([i, j, k], edit chosen) }
+    }
+  }
+
+  chosen
+}
+
+// `set` has the positions of one, two or three tints.
+fn Search.consider(self, set: [Int], edit chosen: Mix?) {
+  mix = @usable_mix(set) else return
+  if chosen is some(rival) and rival.rank(@ticket) <= mix.rank(@ticket) { return }
+  chosen = mix
+}
+
+// A lower rank is preferred.
+fn Mix.rank(self, ticket: Ticket) -> (Bool, Int, i128) {
+  (not ticket.half_allows(@miss), @shots.size, milligrams_in(@shots))
+}
+
+fn milligrams_in(shots: [Shot]) -> i128 { shots.sum(shot => i128(shot.grams.units)) }
+
+fn Search.usable_mix(self, set: [Int]) -> Mix? {
+  doses = try @best_doses(set)
+  if doses[..set.size].any(each => each <= 0.0) { return none }
+
+  var shots = List<Shot>(), miss = @miss
+  for i, position in set {
+    tint = @tints[position]
+    grams = try rounded_grams(doses[i], @ticket.paint)
+    if grams <= 0 { return none }
+    shots.push(Shot { colorant: tint.colorant, grams })
+    miss = miss.plus(tint.effect.times(dose(grams, @ticket.paint)))
+  }
+
+  is_too_much = milligrams_in(shots) > i128(@ticket.paint.units) * most_grams_per_kilogram
+  if is_too_much or not @ticket.allows(miss) { return none }
+  Mix { shots, miss }
+}
+
+// Rounds to the nearest 0.1 g. The margin keeps floating point from deciding a tie, which goes up.
+fn rounded_grams(grams_per_kilogram: F64, paint: Kilograms) -> Grams? {
+  tenths = try (grams_per_kilogram * F64(paint) * 10.0 + 1.0e-6).round().to_int()
+  Grams.units(try tenths.checked_mul(100))
+}
+
+// Returns the doses that leave the least miss, or none if many would. Those past the set's size
+// mean nothing.
+fn Search.best_doses(self, set: [Int]) -> [F64; 3]? {
+  wanted = @miss.times(-1.0)
+  first = @tints[set[0]].effect
+  if set.size == 1 { return [wanted.dot(first) / first.dot(first), 0.0, 0.0] }
+
+  // What two effects can't reach is at right angles to both, so that direction stands in for a
+  // third.
+  second = @tints[set[1]].effect
+  third = if set.size == 3 { @tints[set[2]].effect } else { first.cross(second) }
+
+  // This is Cramer's rule.
+  volume = first.cross(second).dot(third)
+  if volume.abs() <= least_volume * first.length() * second.length() * third.length() {
+    return none
+  }
+
+  [
+    second.cross(third).dot(wanted) / volume,
+    third.cross(first).dot(wanted) / volume,
+    first.cross(second).dot(wanted) / volume,
+  ]
+}
