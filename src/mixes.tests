@@ -1,3 +1,4 @@
+import random
 import ./effects { Effect }
 import ./fit { Estimate }
 import ./fixtures { batch_of, lab, palette }
@@ -90,4 +91,83 @@ test "stronger paint takes less, and a colorant with an unknown effect is never 
   }
 
   expect mix_for(lab(-3.0, 0.0, 0.0), learned) == "none"
+}
+
+// A slow model in whole numbers, so nothing is lost to rounding. It shares no code with `best`.
+// An effect is for 1 g in each kg, and the miss and the tolerance are in tenths.
+data Model { effects: List<List<Int>>, miss: List<Int>, tolerance: Int, kg: Int }
+
+fn dot(one: [Int], other: [Int]) -> Int {
+  one[0] * other[0] + one[1] * other[1] + one[2] * other[2]
+}
+
+fn determinant(rows: [List<Int>]) -> Int {
+  if rows.is_empty() { return 1 }
+  var total = 0
+  for i, row in rows {
+    minor = (rows[..i].map(each => copy each) + rows[i + 1..]).map(each => copy each[1..])
+    total += (if i % 2 == 0 { 1 } else { -1 }) * row[0] * determinant(minor)
+  }
+
+  total
+}
+
+// Solves the normal equations, and gives each amount in tenths of a gram.
+fn Model.amounts(self, set: [Int]) -> List<Int>? {
+  normal = set.map(i => set.map(j => dot(@effects[i], @effects[j])))
+  divisor = determinant(normal)
+  if divisor == 0 { return none }
+  List.filled_by(set.size, i => {
+    var replaced = copy normal
+    replaced[i] = set.map(j => -dot(@effects[j], @miss))
+    (2 * determinant(replaced) * @kg + divisor).floor_div(2 * divisor)
+  })
+}
+
+fn Model.best(self) -> Text {
+  var usable = List<((Bool, Int, Int, List<Int>), Text)>()
+  for bits in 1..1 << @effects.size {
+    set = List.filled_by(@effects.size, i => i).filter(i => ((bits >> i) & 1) == 1)
+    if set.size > 3 { continue }
+    amounts = @amounts(set) else continue
+    var left = @miss.map(each => each * @kg), shots = List<Text>()
+    for at, i in set {
+      for axis in 0..3 { left[axis] += @effects[i][axis] * amounts[at] }
+      shots.push("{amounts[at] / 10}.{amounts[at] % 10}00 c{i}")
+    }
+
+    (square, limit) = (dot(left, left), (@tolerance * @kg).pow(2))
+    if amounts.all(each => each > 0) and amounts.sum() <= 1000 * @kg and square <= limit {
+      usable.push(((4 * square > limit, set.size, amounts.sum(), set), shots.join(" + ")))
+    }
+  }
+
+  usable.min_by(each => copy each.0)?.1 else "none"
+}
+
+fn color_of(numbers: [Int]) -> Color { lab(F64(numbers[0]), F64(numbers[1]), F64(numbers[2])) }
+
+// Small whole effects often tie, or lie in one plane.
+test "the mix is the one that exact arithmetic finds among all the sets" (seed: u64) {
+  var rng = random.new(seed)
+  for _ in 0..20 {
+    (widest, farthest) = (rng.between(1, 4), [15, 60, 1500][rng.below(3)])
+    model = Model {
+      effects: List
+        .filled_by(rng.below(8), _ => List.filled_by(3, _ => rng.between(-widest, widest)))
+        .filter(effect => dot(effect, effect) > 0),
+      miss: List.filled_by(3, _ => rng.between(-farthest, farthest)),
+      tolerance: [1, 10, 20][rng.below(3)],
+      kg: [1, 3, 100, 750][rng.below(4)],
+    }
+
+    ticket = Ticket {
+      ..batch_of([], []).ticket,
+      paint: Kilograms(model.kg),
+      tolerance: F64(model.tolerance) / 10.0,
+    }
+
+    learned = knowing(List.filled_by(model.effects.size, i => ("c{i}", color_of(model.effects[i]))))
+    expect shots_text(best(ticket, color_of(model.miss).times(0.1), learned, 1.0)) == model.best()
+  }
 }
