@@ -1,0 +1,40 @@
+import ./fixtures { add, batch_of, draw, lab, minute, palette }
+import ./mixes { Shot }
+
+fn step(batch: Batch, has_check: Bool = false) -> Step { step_for(batch, has_check, palette()) }
+
+fn light(lightness: F64) -> Color { lab(lightness, 0.0, 0.0) }
+
+fn black(shot: Shot) -> Mix { Mix { shots: [shot], miss: light(0.0) } }
+
+test "a batch is sampled first, unless a trusted sample has all that was dispensed" {
+  (color, has_check) = (light(each(50.0, 53.0)), each(false, true))
+  shots = [add(20, "black", 100)]
+  expect step(batch_of([], []), has_check) == :sample(:from(minute(10)))
+  expect step(batch_of([], [draw(9, color)]), has_check) == :sample(:from(minute(10)))
+  for last in [15, 20, 29] {
+    expect step(batch_of(shots, [draw(10, color), draw(last, color)]), has_check)
+      == :sample(:from(minute(30)))
+  }
+}
+
+test "a CHECK holds back both adding and unloading" {
+  batch = batch_of([], [draw(10, light(each(50.0, 53.0, 999.0)))])
+  expect step(batch, has_check: true) == :check_reading
+}
+
+test "the last sample decides between unloading, adding and neither" {
+  earlier = draw(10, light(each(50.0, 60.0)))
+  expect step(batch_of([], [earlier, draw(20, light(51.0))])) == :unload(light(1.0))
+  expect step(batch_of([], [earlier, draw(20, light(53.0))]))
+    == :add(black(Shot { colorant: "black", grams: 300 }), none)
+  expect step(batch_of([], [earlier, draw(20, light(999.0))])) == :out_of_reach
+}
+
+test "a batch's strength comes from its lessons, which reach across a premature sample" (
+  wild: i16,
+) {
+  shots = [add(15, "black", 60), add(18, "black", 40)]
+  samples = [draw(10, light(55.0)), draw(17, light(F64(wild))), draw(30, light(53.0))]
+  expect step(batch_of(shots, samples)) == :add(black(Shot { colorant: "black", grams: 150 }), 2.0)
+}
