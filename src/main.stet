@@ -1,8 +1,9 @@
-// shade MIXER DISPENSER LAB
+// shade [--next] MIXER DISPENSER LAB
 import cli
 import io
 import system
 import ./effects
+import ./instructions
 import ./log_rows { BadLog }
 import ./logs
 import ./report
@@ -12,6 +13,7 @@ data Options {
   mixer: cli.File,  // time,batch,event,mixer,kg,stir_minutes,target_l,target_a,target_b,tolerance
   dispenser: cli.File,  // time,batch,colorant,grams
   lab: cli.File,  // drawn,measured,batch,l,a,b
+  next: Bool,  // say what to do next with each batch in a mixer, in place of the report
 }
 
 Options is cli.Cli { mixer as "MIXER", dispenser as "DISPENSER", lab as "LAB" }
@@ -23,6 +25,7 @@ fn report_on(options: Options) -> Text {
     io.read_text(options.lab.path()),
   )
 
+  if options.next { return instructions.write(batches) }
   report.write(batches, effects.learn(batches))
 }
 

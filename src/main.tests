@@ -18,6 +18,33 @@ test "the example's report" with scenarios {
   })
 }
 
+test "--next says so if no batch is waiting, after the report's CHECK lines" with scenarios {
+  with_example(() => {
+    expect run_command("--next m d l") == CommandResult { stdout: "No batch is in a mixer.\n" }
+
+    named = report_with_typo("-9.49", "-4.49")
+      .lines()
+      .filter(line => line.starts_with("CHECK"))
+      .join("\n")
+    expect run_command("--next m d l")
+      == CommandResult { stdout: "{named}\nNo batch is in a mixer.\n" }
+  })
+}
+
+test "--next refuses what the report refuses, with the same exit codes" with scenarios {
+  with_example(() => {
+    write_file("d", dispenser_log + "2027-01-04T11:50:00+01:00,A-999,white,10\n")
+    expect run_command("--next m d l") == CommandResult {
+      exit_code: 1,
+      stderr: "shade: dispenser log, line 17: the mixer log never loads batch A-999\n",
+    }
+
+    for files in ["m d l", "m l d", "m d x", "m d"] {
+      expect run_command("--next {files}") == run_command(files)
+    }
+  })
+}
+
 fn report_with_typo(right: Str, wrong: Str) -> Text {
   write_file("l", lab_log.replace(right, wrong))
   outcome = run_command("m d l")
@@ -238,6 +265,6 @@ test "a damaged log is reported on or refused, without a panic or a hang" (
   victim = bytes.utf8_lossy()
   _ = tasks.isolated(limits: tasks.Limits { cpu: :total(1s), memory: 1 << 28 }, () => {
     batches = logs.read_batches(texts[0], texts[1], texts[2]) catch _ { return 0 }
-    report.write(batches, effects.learn(batches)).size
+    report.write(batches, effects.learn(batches)).size + instructions.write(batches).size
   })
 }

@@ -67,7 +67,7 @@ fn effect_cells(effect: Effect) -> List<Text> {
 
 fn unknown_cells(reason: Str) -> List<Text> { ["?", "?", "?", reason] }
 
-fn check_line(batch: Batch, check: Check) -> Text {
+pub fn check_line(batch: Batch, check: Check) -> Text {
   name = printf.replace_control_chars(batch.name)
   sample = "batch {name}'s {time_text(batch, check.drawn)} sample"
   "CHECK: {sample} read {color_text(check.reading)}, but {color_text(check.best)} would fit best\n"

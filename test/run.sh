@@ -6,6 +6,10 @@ example=$(dirname "$0")/../example
 "$PROGRAM" "$example/mixer.csv" "$example/dispenser.csv" "$example/lab.csv" > report
 diff "$example/report.txt" report
 
+morning=$example/morning
+"$PROGRAM" --next "$morning/mixer.csv" "$morning/dispenser.csv" "$morning/lab.csv" > next
+diff "$morning/next.txt" next
+
 code=0
 "$PROGRAM" "$example/mixer.csv" "$example/dispenser.csv" missing 2> error || code=$?
 [ "$code" = 2 ]

@@ -1,0 +1,35 @@
+// Puts the advice into words, for `--next`.
+import printf
+import ./advice { Step }
+import ./batches { Batch }
+import ./report
+import ./wording { grams_text, number_text, time_text }
+
+pub fn write(batches: [Batch]) -> Text {
+  given = advice.give(batches)
+  var text = ""
+  for check in given.checks { text.add(report.check_line(batches[check.batch], check)) }
+  for (position, step) in given.steps {
+    batch = batches[position]
+    line = "{batch.name} in {batch.ticket.mixer}: {step_text(batch, step)}"
+    text.add("{printf.replace_control_chars(line)}\n")
+  }
+
+  if given.steps.is_empty() { text.add("No batch is in a mixer.\n") }
+  text
+}
+
+fn step_text(batch: Batch, step: Step) -> Text {
+  match step {
+    :sample(:from(at)) => "sample from {time_text(batch, at)}"
+    :sample(:after_stirring(lacking)) => "start the mixer, stir for {lacking / 1m} min, then sample"
+    :check_reading => "no advice until its reading is checked"
+    :unload(miss) => "unload, as it passed at ΔE {number_text(miss.length())}"
+    :add(mix, strength) => {
+      shots = mix.shots.map(shot => "{grams_text(shot.grams)} of {shot.colorant}").join(" + ")
+      note = strength.map(factor => " (strength {number_text(factor)})") else ""
+      "add {shots}, for a predicted ΔE {number_text(mix.miss.length())}{note}"
+    }
+    :out_of_reach => "no advice, as no known mix reaches the target"
+  }
+}
