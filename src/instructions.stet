@@ -3,7 +3,7 @@ import printf
 import ./advice { Step }
 import ./batches { Batch }
 import ./report
-import ./wording { grams_text, number_text, time_text }
+import ./wording { coming_time_text, grams_text, number_text }
 
 pub fn write(batches: [Batch]) -> Text {
   given = advice.give(batches)
@@ -21,7 +21,7 @@ pub fn write(batches: [Batch]) -> Text {
 
 fn step_text(batch: Batch, step: Step) -> Text {
   match step {
-    :sample(:from(at)) => "sample from {time_text(batch, at)}"
+    :sample(:from(at)) => "sample from {coming_time_text(batch, at)}"
     :sample(:after_stirring(lacking)) => "start the mixer, stir for {lacking / 1m} min, then sample"
     :check_reading => "no advice until its reading is checked"
     :unload(miss) => "unload, as it passed at ΔE {number_text(miss.length())}"

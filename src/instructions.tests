@@ -207,3 +207,17 @@ test "names, times and the order of the batches are as in the stories" {
     "A in M1: add 25 g of k\u{fffd}, for a predicted ΔE 0.00",
   ]
 }
+
+test "stirring that ends after the year 9999 doesn't get an earlier time" {
+  var rows = Rows {}
+  rows.load_and_start("9999-12-31T23:55:00+01:00", "A", "M1")
+  rows.load_and_start("9999-12-31T22:55:00-01:00", "B", "M2")
+  rows.load_and_start("9999-12-31T23:55:00Z", "C", "M3")
+  rows.load_and_start("9999-12-31T23:49:00Z", "D", "M4")
+  expect rows.lines() == [
+    "A in M1: sample from 10000-01-01 00:05",
+    "D in M4: sample from 23:59",
+    "B in M2: sample from 9999-12-31 23:05",
+    "C in M3: sample from 10000-01-01 00:05",
+  ]
+}

@@ -39,6 +39,15 @@ pub fn time_text(batch: Batch, at: Moment) -> Text {
   if date == date_text(batch, batch.loaded) { clock } else { "{date} {clock}" }
 }
 
+// Stirring can end after the year 9999, which `time_text` would write as an earlier time. The
+// calendar repeats every 400 years, or 146,097 days.
+pub fn coming_time_text(batch: Batch, at: Moment) -> Text {
+  if max(at, at + 1m * batch.utc_offset).ms() <= time.max_millis { return time_text(batch, at) }
+  earlier = at - 24h * 146_097
+  year = time.date(earlier + 1m * batch.utc_offset).year + 400
+  "{year}{local_text(batch, earlier)[4..16].replace("T", " ")}"
+}
+
 expect [0s, 59s, 15m, 1h, 26h + 61s].map(each => duration_text(each))
   == ["0 min", "59 s", "15 min", "1 h", "26 h 1 min 1 s"]
 
