@@ -4,6 +4,7 @@ import random
 import time
 import ./checks
 import ./effects
+import ./instructions
 import ./logs
 import ./report
 import ./review { Review }
@@ -27,6 +28,19 @@ pub const base = [90.0, 0.0, 1.0]
 // stirring.
 pub data Truth { milligrams: Int, stirred: Int, is_premature: Bool }
 
+// How a batch that's still in its mixer really stands.
+pub data Standing {
+  batch: Int,
+  kg: Int,
+  required: Int,
+  now: Int,  // a minute that's after all its rows
+  color: [F64; 3],
+  is_color_known: Bool,  // Its last sample was well stirred, and nothing has been added since.
+  is_running: Bool,
+  minutes_lacking: Int,
+  stirred_in_at: Int,  // the minute, if the mixer is running or nothing is lacking
+}
+
 pub data Plant {
   rng: random.Rng,
   lab_rng: random.Rng,  // chooses the laboratory's delays, and what premature samples read
@@ -36,6 +50,7 @@ pub data Plant {
   samples: List<List<Truth>> = [],
   milligrams: List<Int> = [],
   last_shot_ends: List<Int> = [],  // the minute at which each batch's last shot stops costing time
+  waiting: List<Standing> = [],
 }
 
 fn stamp(minute: Int) -> Text { time.format(Moment.epoch() + 1m * minute) }
@@ -109,6 +124,21 @@ fn Plant.run_chaotic_batch(edit self, batch: Int) {
   is_unloaded = @rng.chance(0.8)
   if is_unloaded { @switch(batch, minutes, "unload") }
   @last_shot_ends.push(if is_unloaded { last_shot + minutes_unstirred } else { last_shot })
+  if not is_unloaded {
+    minutes_lacking = max(required - stirred, 0)
+    @waiting.push(Standing {
+      batch,
+      kg,
+      required,
+      now: minutes,
+      color,
+      is_color_known: unsampled == 0 and truths.last()?.is_premature == false,
+      is_running,
+      minutes_lacking,
+      stirred_in_at: last_shot + minutes_unstirred + minutes_lacking,
+    })
+  }
+
   @samples.push(truths)
   @milligrams.push(total)
 }
@@ -194,6 +224,103 @@ test "the order of the rows changes nothing" (seed: u64) {
   rng.shuffle(edit plant.dispenser)
   rng.shuffle(edit plant.lab)
   expect plant.report() == in_order
+}
+
+fn Plant.instructions(self) -> Text { instructions.write(@read().0.map(review => review.batch)) }
+
+fn busy_plant(seed: u64, lab_seed: u64 = 0) -> Plant {
+  var plant = Plant(seed, lab_seed)
+  for batch in 0..20 { plant.run_chaotic_batch(batch) }
+  plant
+}
+
+fn Standing.distance(self) -> F64 {
+  ((@color[0] - 85.0).powi(2) + (@color[1] - 1.0).powi(2) + (@color[2] - 1.0).powi(2)).sqrt()
+}
+
+// `shot` is as it was printed, such as "90.2 g of black".
+fn Plant.dispense_advised(edit self, edit standing: Standing, shot: Str) {
+  (grams, name) = shot.cut_text(" g of ")
+  colorant = names.find_where(each => each == name) else panic("it's one of the plant's")
+  milligrams =
+    grams.to_float().map(number => (number * 1000.0).round())?.to_int() else panic("it's a number")
+  @dispense(standing.batch, standing.now, colorant, milligrams)
+  standing.color = tinted(standing.color, colorant, milligrams, standing.kg)
+  standing.is_color_known = false
+  standing.minutes_lacking = standing.required
+  standing.stirred_in_at = standing.now + standing.required
+}
+
+// Checks a step against the truth, and carries it out unless it's to unload.
+fn Plant.carry_out(edit self, edit standing: Standing, step: Str) {
+  if not standing.is_color_known {
+    if standing.is_running or standing.minutes_lacking == 0 {
+      expect step == "sample from {stamp(standing.stirred_in_at)[11..16]}"
+      standing.now = max(standing.now, standing.stirred_in_at)
+    } else {
+      expect step == "start the mixer, stir for {standing.minutes_lacking} min, then sample"
+      @switch(standing.batch, standing.now, "start")
+      standing.is_running = true
+      standing.now += standing.minutes_lacking
+    }
+
+    @sample(standing.batch, standing.now, standing.color)
+    standing.is_color_known = true
+  } else if standing.distance() <= 1.0 {
+    expect step == "unload, as it passed at ΔE {standing.distance().to_fixed(2)}"
+  } else if step != "no advice, as no known mix reaches the target" {
+    (shots, predicted) = step.trim_prefix("add ").cut_text(", for a predicted ΔE ")
+    for shot in shots.split_text(" + ") { @dispense_advised(edit standing, shot) }
+    expect standing.distance() <= 1.0 and predicted == standing.distance().to_fixed(2)
+  }
+
+  standing.now += 1
+}
+
+// Returns the first word of each step.
+fn Plant.follow_advice(edit self) -> List<Text> {
+  text = @instructions()
+  var waiting = copy @waiting, words = List<Text>()
+  if waiting.is_empty() {
+    expect text == "No batch is in a mixer.\n"
+    return []
+  }
+
+  expect text.lines().size == waiting.size
+  for i, line in text.lines() {
+    (subject, some(step)) = line.cut_text(": ") else panic("each line has a step")
+    expect subject == "B{waiting[i].batch.zero_pad(3)} in M{waiting[i].batch}"
+    @carry_out(edit waiting[i], step)
+    words.push(step.cut(' ').0)
+  }
+
+  @waiting = waiting
+  words
+}
+
+test "following the printed advice gives well-stirred samples, and paint that really passes" (
+  seed: u64,
+) {
+  var plant = busy_plant(seed)
+  for _ in 0..4 { _ = plant.follow_advice() }
+}
+
+test "once all effects are known, one advised mix finishes every batch" {
+  var plant = Plant(1, 1)
+  for batch in 0..200 { plant.run_chaotic_batch(batch) }
+  steps = List.filled_by(4, _ => Set.of(plant.follow_advice()).keys().sorted())
+  expect steps[0].has("start") and steps[0].has("sample") and steps[1].has("add")
+  expect steps[3] == ["unload,"]
+}
+
+test "premature readings, the laboratory's delays and the rows' order change no advice" (
+  seed: u64,
+) {
+  var plant = busy_plant(seed, 1), rng = random.new(seed)
+  rng.shuffle(edit plant.mixer)
+  rng.shuffle(edit plant.dispenser)
+  rng.shuffle(edit plant.lab)
+  expect plant.instructions() == busy_plant(seed, 2).instructions()
 }
 
 // The laboratory's row at `position` gets a lightness that's 30 too high.
