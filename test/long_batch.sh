@@ -26,6 +26,9 @@ timeout 40 "$PROGRAM" mixer.csv dispenser.csv lab.csv > report
 [ "$(grep -c 'OVERSHOOT: about 500 g of the 1000 g' report)" = 200000 ]
 grep -qx '    UNDO: the 1000 g of white only worked against round 199999.s overshoot' report
 
+timeout 40 "$PROGRAM" --next mixer.csv dispenser.csv lab.csv > next
+[ "$(cat next)" = 'B in M: add 500 g of black, for a predicted ΔE 0.00' ]
+
 # With no shots at all, every sample's stirring counts from the loading.
 head -n 1 dispenser.csv > no_shots.csv
 timeout 40 "$PROGRAM" mixer.csv no_shots.csv lab.csv > report
