@@ -48,16 +48,35 @@ pub fn find_clash(batches: [Batch]) -> (Int, Int)? {
   none
 }
 
+spec fn is_waiting(batch: Batch, batches: [Batch]) -> Bool {
+  batch.unloaded is none
+    and not batches.any(
+      other => other.ticket.mixer == batch.ticket.mixer and other.loaded > batch.loaded
+    )
+}
+
 // Returns the positions of the batches that aren't unloaded, and have no later load in their mixer.
 pub fn waiting(batches: [Batch]) -> List<Int> {
+  claim result == range_list(0, batches.size).filter(i => is_waiting(batches[i], batches))
+
   var last_loads = Map<Text, Moment>()
-  for batch in batches {
+  for done, batch in batches {
+    invariant every earlier in batches[..done] {
+      last_loads.get(earlier.ticket.mixer) is some(at) and earlier.loaded <= at
+    }
+
+    invariant every mixer, at in last_loads {
+      batches[..done].any(earlier => earlier.ticket.mixer == mixer and earlier.loaded == at)
+    }
+
     edit last = last_loads.get_or_insert(batch.ticket.mixer, batch.loaded)
     last = max(last, batch.loaded)
   }
 
   var positions = List<Int>()
   for i, batch in batches {
+    invariant positions == range_list(0, i).filter(k => is_waiting(batches[k], batches))
+
     if batch.unloaded is none and batch.loaded == last_loads[batch.ticket.mixer] {
       positions.push(i)
     }

@@ -71,3 +71,24 @@ proof fn ticks_into_run(runs: [Run], i: Int, from: Moment, at: Moment, to: Momen
   prove runs[..i].sum(run => run.time_between(from, at))
     == runs[..i].sum(run => run.time_between(from, to))
 }
+
+// The earlier runs have stopped when the last one starts, so they count in full from then on.
+pub proof fn last_run_adds_its_time(
+  runs: [Run],
+  last: Run,
+  from: Moment,
+  to: Moment,
+  later: Moment,
+) {
+  require are_in_sequence(runs + [last]), from <= last.start <= to <= later
+  claim ticks_running(runs + [last], from, to)
+    == ticks_running(runs, from, later) + min(last.stop else to, to).micros() - last.start.micros()
+
+  ticks_into_run(runs + [last], runs.size, from, min(last.stop else to, to), later)
+  earlier_runs_have_stopped(runs + [last], runs.size)
+  runs_add_up(runs + [last], from, to)
+  runs_add_up(runs, from, to)
+  runs_add_up(runs, from, later)
+  prove runs.sum(run => run.time_between(from, to))
+    == runs.sum(run => run.time_between(from, later))
+}
