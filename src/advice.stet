@@ -6,7 +6,7 @@ import ./effects { Effects }
 import ./lessons { Lesson }
 import ./mixers
 import ./mixes { Mix }
-import ./rounds
+import ./rounds { is_stirred_in }
 import ./sampling { Sampling }
 import ./strengths
 
@@ -20,7 +20,40 @@ pub type Step =
 // Each step comes with the position of its batch.
 pub data Advice { checks: List<Check>, steps: List<(Int, Step)> }
 
+// The batch's last sample, if it's trusted and contains everything that was dispensed.
+spec fn settled_color(batch: Batch) -> Color? {
+  sample = try batch.samples.last()
+  has_everything = batch.additions.all(addition => addition.at < sample.drawn)
+  if has_everything and is_stirred_in(batch, sample.drawn) { sample.color } else { none }
+}
+
+// What each step may rest on.
+spec fn is_founded(step: Step, batch: Batch, has_check: Bool, learned: Effects) -> Bool {
+  color = settled_color(batch) else return step is :sample(_)
+  ticket = batch.ticket
+  match step {
+    :sample(_) => false
+    :check_reading => has_check
+    :unload(miss) => not has_check and identical(miss, ticket.miss(color)) and ticket.allows(miss)
+    :add(mix, strength) => not has_check
+      and not ticket.allows(ticket.miss(color))
+      and mixes.is_usable(mix, ticket, ticket.miss(color), learned, strength else 1.0)
+    :out_of_reach => not has_check and not ticket.allows(ticket.miss(color))
+  }
+}
+
 pub fn give(batches: [Batch]) -> Advice {
+  claim identical(result.checks, checks.find(batches))
+  claim result.steps.map(((i, _)) => i) == mixers.waiting(batches)
+  claim every (i, step) in result.steps {
+    is_founded(
+      step,
+      batches[i],
+      result.checks.any(check => check.batch == i),
+      effects.learn(batches),
+    ) and if step is :sample(when) { when == sampling.earliest(batches[i]) } else { true }
+  }
+
   learned = effects.learn(batches)
   found = checks.find(batches)
   in_doubt = Set.of(found.map(check => check.batch))
@@ -29,6 +62,9 @@ pub fn give(batches: [Batch]) -> Advice {
 }
 
 fn step_for(batch: Batch, has_check: Bool, learned: Effects) -> Step {
+  claim is_founded(result, batch, has_check, learned)
+  claim if result is :sample(when) { when == sampling.earliest(batch) }
+
   color = rounds.split(batch).last()?.trusted_color() else return :sample(sampling.earliest(batch))
   if has_check { return :check_reading }
   step_from(batch.ticket, color, lessons.find(batch), learned)

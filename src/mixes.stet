@@ -12,7 +12,16 @@ pub data Mix { shots: List<Shot>, miss: Color }
 data Tint { colorant: Text, effect: Color }
 
 // `miss` is the last sample's, and the tints are in order of name.
-data Search { ticket: Ticket, miss: Color, tints: List<Tint> }
+type Search {
+  ticket: Ticket,
+  miss: Color,
+  learned: ProofOnly<Effects>,
+  strength: F64,
+  tints: List<Tint>,
+}
+  claim every tint in @tints {
+    identical(@learned.of(tint.colorant).map(effect => effect.times(@strength)), some(tint.effect))
+  }
 
 const most_grams_per_kilogram = 100
 
@@ -20,13 +29,44 @@ const most_grams_per_kilogram = 100
 // for rounding error.
 const least_volume = 1.0e-9
 
+// The miss that the shots should leave, or none if a colorant's effect isn't known.
+spec fn predicted(
+  miss: Color,
+  shots: [Shot],
+  ticket: Ticket,
+  learned: Effects,
+  strength: F64,
+) -> Color? {
+  last = shots.last() else return miss
+  before = try predicted(miss, shots[..shots.size - 1], ticket, learned, strength)
+  effect = try learned.of(last.colorant)
+  before.plus(effect.times(strength).times(F64(last.grams.units) / F64(ticket.paint.units)))
+}
+
+// The grams are whole tenths, so printing them rounds nothing.
+pub spec fn is_usable(
+  mix: Mix,
+  ticket: Ticket,
+  miss: Color,
+  learned: Effects,
+  strength: F64,
+) -> Bool {
+  1 <= mix.shots.size <= 3
+    and mix.shots.all(shot => shot.grams > 0 and shot.grams.units % 100 == 0)
+    and mix.shots.sum(shot => shot.grams.units) <= 100 * ticket.paint.units
+    and identical(predicted(miss, mix.shots, ticket, learned, strength), some(mix.miss))
+    and ticket.allows(mix.miss)
+}
+
 // Returns the usable mix that's preferred to all others, for paint that has this miss.
 pub fn best(ticket: Ticket, miss: Color, learned: Effects, strength: F64) -> Mix? {
+  claim if result is some(mix) { is_usable(mix, ticket, miss, learned, strength) }
+
   tints = learned.colorants.keys().sorted().filter_map(colorant => {
     Tint { colorant, effect: (try learned.of(colorant)).times(strength) }
   })
 
-  search = Search { ticket, miss, tints }
+  search = Search { ticket, miss, learned: proof_only(learned), strength, tints }
 
   // Smaller sets come first, and then earlier names, so a later set has to be better to be chosen.
   var chosen: Mix? = none
@@ -50,6 +90,10 @@ pub fn best(ticket: Ticket, miss: Color, learned: Effects, strength: F64) -> Mix
 
 // `set` has the positions of one, two or three tints.
 fn Search.consider(self, set: [Int], edit chosen: Mix?) {
+  require 1 <= set.size <= 3
+  claim identical(chosen, old chosen)
+    or (chosen is some(mix) and is_usable(mix, @ticket, @miss, @learned, @strength))
+
   mix = @usable_mix(set) else return
   if chosen is some(rival) and rival.rank(@ticket) <= mix.rank(@ticket) { return }
   chosen = mix
@@ -63,11 +107,16 @@ fn Mix.rank(self, ticket: Ticket) -> (Bool, Int, i128) {
 fn milligrams_in(shots: [Shot]) -> i128 { shots.sum(shot => i128(shot.grams.units)) }
 
 fn Search.usable_mix(self, set: [Int]) -> Mix? {
-  doses = try @best_doses(set)
+  require 1 <= set.size <= 3
+  claim if result is some(mix) { is_usable(mix, @ticket, @miss, @learned, @strength) }
+
+  doses = try best_doses(@miss, @tints, set)
   if doses[..set.size].any(each => each <= 0.0) { return none }
 
   var shots = List<Shot>(), miss = @miss
   for i, position in set {
+    invariant identical(predicted(@miss, shots, @ticket, @learned, @strength), some(miss))
+
     tint = @tints[position]
     grams = try rounded_grams(doses[i], @ticket.paint)
     if grams <= 0 { return none }
@@ -88,15 +137,15 @@ fn rounded_grams(grams_per_kilogram: F64, paint: Kilograms) -> Grams? {
 
 // Returns the doses that leave the least miss, or none if many would. Those past the set's size
 // mean nothing.
-fn Search.best_doses(self, set: [Int]) -> [F64; 3]? {
-  wanted = @miss.times(-1.0)
-  first = @tints[set[0]].effect
+fn best_doses(miss: Color, tints: [Tint], set: [Int]) -> [F64; 3]? {
+  wanted = miss.times(-1.0)
+  first = tints[set[0]].effect
   if set.size == 1 { return [wanted.dot(first) / first.dot(first), 0.0, 0.0] }
 
   // What two effects can't reach is at right angles to both, so that direction stands in for a
   // third.
-  second = @tints[set[1]].effect
-  third = if set.size == 3 { @tints[set[2]].effect } else { first.cross(second) }
+  second = tints[set[1]].effect
+  third = if set.size == 3 { tints[set[2]].effect } else { first.cross(second) }
 
   // This is Cramer's rule.
   volume = first.cross(second).dot(third)

@@ -71,14 +71,10 @@ test "the color is predicted from the rounded amounts" {
 
 test "colorants on one line, or in one plane, have no single best amounts" {
   effects = [lab(0.1, 0.2, 0.3), lab(0.3, 0.6, 0.9), lab(0.7, -0.1, 0.2), lab(0.8, 0.1, 0.5)]
-  search = Search {
-    ticket: batch_of([], []).ticket,
-    miss: lab(-2.0, -1.0, -2.0),
-    tints: effects.map(effect => Tint { colorant: "", effect }),
-  }
-
-  expect search.best_doses([0, 1]) is none and search.best_doses([0, 2, 3]) is none
-  expect search.best_doses([0, 2]) is not none
+  tints = effects.map(effect => Tint { colorant: "", effect })
+  miss = lab(-2.0, -1.0, -2.0)
+  expect best_doses(miss, tints, [0, 1]) is none and best_doses(miss, tints, [0, 2, 3]) is none
+  expect best_doses(miss, tints, [0, 2]) is not none
 }
 
 test "stronger paint takes less, and a colorant with an unknown effect is never used" {
