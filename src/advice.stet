@@ -61,9 +61,38 @@ pub fn give(batches: [Batch]) -> Advice {
   Advice { checks: found, steps }
 }
 
+// Whatever the premature samples read, and however late any sample was measured, the advice is the
+// same.
+pub proof fn premature_readings_change_no_advice(batches: [Batch], others: [Batch]) {
+  require batches.size == others.size
+  require every i, batch in batches {
+    lessons.agree_when_stirred(batch, others[i]) and batch.unloaded == others[i].unloaded
+  }
+
+  claim if give(batches) returns given and give(others) returns other_given {
+    identical(given, other_given)
+  }
+
+  effects.premature_readings_teach_nothing(batches, others)
+  checks.premature_readings_change_no_check(batches, others)
+  mixers.the_same_wait(batches, others)
+  prove every i, batch in batches {
+    identical(lessons.taught_by(batch), lessons.taught_by(others[i]))
+      and identical(settled_color(batch), settled_color(others[i]))
+      and sampling.earliest(batch) == sampling.earliest(others[i])
+  } by {
+    lessons.teach_alike(batch, others[i])
+    sampling.readings_are_ignored(batch, others[i])
+  }
+}
+
 fn step_for(batch: Batch, has_check: Bool, learned: Effects) -> Step {
   claim is_founded(result, batch, has_check, learned)
-  claim if result is :sample(when) { when == sampling.earliest(batch) }
+  claim identical(result, match settled_color(batch) {
+    none => :sample(sampling.earliest(batch))
+    some(_) if has_check => :check_reading
+    some(color) => step_from(batch.ticket, color, lessons.taught_by(batch), learned)
+  })
 
   color = rounds.split(batch).last()?.trusted_color() else return :sample(sampling.earliest(batch))
   if has_check { return :check_reading }

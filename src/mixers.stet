@@ -84,3 +84,18 @@ pub fn waiting(batches: [Batch]) -> List<Int> {
 
   positions
 }
+
+pub proof fn the_same_wait(batches: [Batch], others: [Batch]) {
+  require batches.size == others.size
+  require every i, batch in batches {
+    batch.ticket.mixer == others[i].ticket.mixer
+      and batch.loaded == others[i].loaded
+      and batch.unloaded == others[i].unloaded
+  }
+
+  claim if waiting(batches) returns found and waiting(others) returns other_found {
+    found == other_found
+  }
+
+  prove every i, batch in batches { is_waiting(batch, batches) == is_waiting(others[i], others) }
+}
