@@ -3,6 +3,7 @@
 A command that rebuilds each paint batch's rounds of tinting and measuring from the mixer, dispenser
 and laboratory logs. It learns what each colorant does, tells each batch's story, and marks
 overshoots, additions that only undid them, premature samples, wild readings and the hours lost.
+With `--next`, it says what to do next with each batch that's in a mixer.
 
     stet build -o tmp/shade
     tmp/shade example/mixer.csv example/dispenser.csv example/lab.csv
@@ -54,6 +55,33 @@ CIELAB's. ΔE is the straight distance from the target, and a batch passes when 
 - A round is **not fully judged** if it says "not judged" or "not checked for overshoots". If there are
   any, the last line counts them, since more hours may have been lost.
 
+## What to do next
+example/morning has the same logs as they stood at 10:05, before A-103 got its 450 g of black.
+
+    tmp/shade --next example/morning/mixer.csv example/morning/dispenser.csv example/morning/lab.csv
+
+    A-103 in M1: add 121.1 g of black, for a predicted ΔE 0.08
+    A-104 in M2: sample from 10:20
+
+In place of the report, that prints its CHECK lines, and then a line for each **waiting** batch: one
+that isn't unloaded, and has no later load in its mixer. It gives the first step that applies.
+
+| If the batch | The step is |
+|-|-|
+| has no sample since its latest addition, or its last is premature | `sample from 10:25`, or `start the mixer, stir for 7 min, then sample` |
+| has a sample with a CHECK | `no advice until its reading is checked` |
+| is within tolerance | `unload, as it passed at ΔE 0.37` |
+| has a usable mix | `add 90.2 g of black + 389.2 g of blue, for a predicted ΔE 0.09` |
+| has none | `no advice, as no known mix reaches the target` |
+
+- A **mix** is one, two or three colorants with known effects, in the amounts that come closest to the
+  target, rounded to 0.1 g. It's **usable** if each is above 0 g, they total at most 100 g for each
+  kilogram, and the predicted color is within tolerance. A prediction within half the tolerance is
+  preferred, then fewer colorants, then fewer grams, and then earlier names.
+- A batch's **strength** is the factor on all effects that best fits its own lessons whose colorants
+  are all known. From 1.1 up, the mix and its prediction allow for it, and the line ends as in
+  `(strength 1.99)`.
+
 [NOTES.md](NOTES.md) has the finer rules.
 
 ## Limits
@@ -63,9 +91,12 @@ CIELAB's. ΔE is the straight distance from the target, and a batch passes when 
 - Where an excess does another colorant's work, hours lost can be too few, and a needed shot can be
   marked as an overshoot.
 - With times in whole minutes, a shot made just before a draw can fall in the next round.
+- A mixer that's stopped before a last shot is stirred in loses the wait until unloading.
+- Advice can overshoot in a strong paint until the batch has a lesson.
+- A sample that's still in the lab is unknown to the advice, which may ask for another.
 
 ## How sure it is
-**Proved,** for every run that gives a report, with where each proof stops:
+**Proved,** for every run that gives a report or advice, with where each proof stops:
 - **Grams.** Each dispenser row above 0 g is in exactly one round of its own batch, with its time,
   colorant and grams, and the rounds hold nothing else. A batch's row of the summary gives their sum.
 - **Readings.** Each laboratory row belongs to its batch's sample with that `drawn` time, and a sample
@@ -95,6 +126,16 @@ CIELAB's. ΔE is the straight distance from the target, and a batch passes when 
   The total at the end of the report counts each round's loss once, and the causes' totals add up to
   it. Writing a number as grams or hours, laying out the summary's rows and the causes' lines, and the
   rest of the report's text are only tested. Each figure is rounded by itself.
+- **Advice.** Each waiting batch gets one step, in order, and no other batch does. It's only to add or
+  unload if the last sample is trusted and contains everything dispensed, and no sample of the batch
+  has a CHECK. It's then to unload just when that sample is within tolerance. What premature samples
+  read changes no step. Putting a step into words, with its grams and its time, is only tested.
+- **When to sample.** A sample drawn as advised isn't premature, so long as nothing more is added and a
+  running mixer keeps running. The advice is never a whole minute more than is needed.
+- **Mixes.** An advised mix has one to three colorants with known effects, in whole tenths of a gram
+  above 0, within the limit on their total. Those very grams are predicted to pass, by the effects times
+  the strength. That holds because each mix is checked on every call. Finding the amounts, choosing
+  among mixes, that none is missed, and the strength itself are only tested.
 
 **Checked at run time:** every row is well formed and falls within its batch's time in the mixer. A
 batch's additions and samples are in order of time, and its mixer's runs don't overlap.
@@ -115,7 +156,11 @@ panic, that the order of the rows changes nothing, and the command's files and e
 - Best colors and gains are compared with fitting again from scratch, on drawn lessons. Each of a
   CHECK's three limits is tried from both sides, and a typo in the simulated plant has to be named with
   its true color.
+- Mixes are compared with a slow model that tries every set in exact arithmetic. The simulated plant
+  follows the printed advice, and has to get well-stirred samples and paint that really passes.
 - Drawn timetables with many ties are refused just when two batches are in one mixer at once.
 - A script runs 50,000 batches, which take about a second and 170 MB, and runs them again with a typo
   and in a single mixer. Another runs one batch of 200,000 rounds.
   The fit's time grows with the cube of the number of colorants: 1,000 take seconds.
+- A third runs `--next` on 50,000 batches and 40 colorants, with 100 waiting, in under a second. A
+  batch's search for a mix can also grow with the cube of the number of colorants.
