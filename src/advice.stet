@@ -75,14 +75,13 @@ pub proof fn premature_readings_change_no_advice(batches: [Batch], others: [Batc
 
   effects.premature_readings_teach_nothing(batches, others)
   checks.premature_readings_change_no_check(batches, others)
-  mixers.the_same_wait(batches, others)
+  mixers.the_same_batches_wait(batches, others)
   prove every i, batch in batches {
     identical(lessons.taught_by(batch), lessons.taught_by(others[i]))
       and identical(settled_color(batch), settled_color(others[i]))
       and sampling.earliest(batch) == sampling.earliest(others[i])
   } by {
     lessons.teach_alike(batch, others[i])
-    sampling.readings_are_ignored(batch, others[i])
   }
 }
 

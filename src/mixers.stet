@@ -85,7 +85,8 @@ pub fn waiting(batches: [Batch]) -> List<Int> {
   positions
 }
 
-pub proof fn the_same_wait(batches: [Batch], others: [Batch]) {
+// Which batches wait depends only on their mixers, loads and unloads.
+pub proof fn the_same_batches_wait(batches: [Batch], others: [Batch]) {
   require batches.size == others.size
   require every i, batch in batches {
     batch.ticket.mixer == others[i].ticket.mixer

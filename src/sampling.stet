@@ -52,9 +52,3 @@ pub proof fn advised_stirring_is_enough(batch: Batch, restarted: Batch, run: Run
     batches.last_run_adds_its_time(batch.runs, run, last_disturbed(batch), drawn, end_of_time)
   }
 }
-
-pub proof fn readings_are_ignored(batch: Batch, other: Batch) {
-  require identical(batch.ticket, other.ticket), batch.loaded == other.loaded
-  require batch.additions == other.additions, batch.runs == other.runs
-  claim earliest(batch) == earliest(other)
-}
