@@ -126,10 +126,11 @@ that isn't unloaded, and has no later load in its mixer. It gives the first step
   The total at the end of the report counts each round's loss once, and the causes' totals add up to
   it. Writing a number as grams or hours, laying out the summary's rows and the causes' lines, and the
   rest of the report's text are only tested. Each figure is rounded by itself.
-- **Advice.** Each waiting batch gets one step, in order, and no other batch does. It's only to add or
-  unload if the last sample is trusted and contains everything dispensed, and no sample of the batch
-  has a CHECK. It's then to unload just when that sample is within tolerance. What premature samples
-  read changes no step. Putting a step into words, with its grams and its time, is only tested.
+- **Advice.** Each waiting batch gets one step, in order, and no other batch does. You're only told to
+  add or unload if the last sample is trusted and contains everything dispensed, and none of the batch's
+  samples has a CHECK. You're then told to unload just when that sample is within tolerance. What
+  premature samples read changes no step. Comparing a color with the tolerance, and putting a step's
+  grams and time into words, are only tested.
 - **When to sample.** A sample drawn as advised isn't premature, so long as nothing more is added and a
   running mixer keeps running. The advice is never a whole minute more than is needed.
 - **Mixes.** An advised mix has one to three colorants with known effects, in whole tenths of a gram
