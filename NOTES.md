@@ -1,11 +1,11 @@
 # Notes
 
 ## Open questions about the spec
-- **Is a strong batch's prediction made "by known effects alone"?** It's taken to be, as the ticket's
-  case needs: only colorants with known effects are used, each multiplied by the batch's strength.
-- **With `stir_minutes` of 0, should a sample wait for the minute after a shot?** It doesn't. A shot at
-  10:25:00 gives `sample from 10:25`, and a sample logged at 10:25:00 doesn't contain it. The advice is
-  then to sample again.
+- **May `--share` advise grams that aren't predicted to pass?** It doesn't, as rule 11 forbids it and the
+  ticket doesn't lift that rule. If the share would leave the batch out of tolerance, the batch gets the
+  whole mix, with no ending. So the largest first corrections aren't held back: with `--share 80`, those
+  of a batch that's more than about five tolerances off. Holding them back needs an exception to rule
+  11, or else a rule that raises the share until it passes.
 
 ## Rules that must always hold
 1. A reading belongs to the moment its sample was drawn, however late it was measured.
@@ -21,6 +21,8 @@
 11. The advised grams, exactly as printed, are predicted to bring the batch within tolerance, by known
     effects alone.
 12. A sample drawn as advised is never premature.
+13. `--share` never changes which step a batch gets, or which colorants are advised.
+14. No advised amount is ever 0 g, or more than it would be without `--share`.
 
 ## Other rules
 ### Logs
@@ -107,6 +109,9 @@
 - Advice comes from the logs alone, and not from the clock, so `sample from` may name a time that's past.
 - Batches that were loaded into one mixer at the same moment are all waiting, unless they're unloaded.
 - The time to sample from, and the stirring that's lacking, are rounded up to whole minutes.
+- With `stir_minutes` of 0, a sample doesn't wait for the minute after a shot. A shot at 10:25:00 gives
+  `sample from 10:25`, and a sample logged at 10:25:00 doesn't contain it, so the advice is then to
+  sample again.
 - An amount that's halfway between two tenths of a gram is rounded up.
 - A set of colorants has no single best amounts if, to about a billionth, two of their effects lie on
   one line or three in one plane.
@@ -115,3 +120,14 @@
 - No amount is advised that's too large for the dispenser's log, which is about 9 billion tonnes.
 - A batch's strength is used unrounded, and has no upper limit. Its own lessons count toward the effects
   too. If the colorants cancel out in each of its lessons, it has no strength.
+- A strong batch's prediction counts as made by known effects alone: only colorants with known effects
+  are used, each multiplied by the batch's strength.
+
+### Holding back
+- `--share` takes a whole number from 50 to 100, and only goes with `--next`, even if it's 100.
+- It's for a batch with no two trusted samples that have an addition between them. An addition counts
+  even if its colorant's effect is unknown.
+- The mix is chosen first. The share is taken of each amount as it would be printed, and is rounded to
+  0.1 g. The prediction is for those grams.
+- A line that's held back ends with its share, even if rounding leaves its amounts as they were. A share
+  of 100 holds nothing back.
