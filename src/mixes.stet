@@ -5,8 +5,14 @@ import ./effects { Effects }
 
 pub data Shot { colorant: Text, grams: Grams }
 
-// The shots are in order of name. `miss` is how far from the target they should leave the color.
-pub data Mix { shots: List<Shot>, miss: Color }
+// A percentage of a mix's amounts.
+pub type Share = Int where 50 <= it <= 100, "has to be a whole number from 50 to 100"
+
+pub const whole: Share = 100
+
+// The shots are in order of name. `miss` is how far from the target they should leave the color,
+// and `share` is how much they are of the mix that was chosen.
+pub data Mix { shots: List<Shot>, miss: Color, share: Share = whole }
 
 // A colorant with a known effect, which has been multiplied by the batch's strength.
 data Tint { colorant: Text, effect: Color }
@@ -86,6 +92,32 @@ pub fn best(ticket: Ticket, miss: Color, learned: Effects, strength: F64) -> Mix
   }
 
   chosen
+}
+
+// Returns this share of a usable mix, or none if so little isn't predicted to pass. `miss` is the
+// last sample's.
+pub fn Mix.held_back(
+  self,
+  share: Share,
+  ticket: Ticket,
+  miss: Color,
+  learned: Effects,
+  strength: F64,
+) -> Mix? {
+  shots = @shots.map(shot => Shot { ..shot, grams: share_of(shot.grams, share) })
+  var left = miss
+  for shot in shots {
+    effect = learned.of(shot.colorant) else panic("a usable mix has only known colorants")
+    left = left.plus(effect.times(strength).times(dose(shot.grams, ticket.paint)))
+  }
+
+  if ticket.allows(left) { Mix { shots, miss: left, share } } else { none }
+}
+
+// Rounds to the nearest 0.1 g. A tie goes up, so even half of 0.1 g isn't 0.
+fn share_of(grams: Grams, share: Share) -> Grams {
+  tenths = i128(grams.units / 100)
+  Grams.units(Int((tenths * share + 50) / 100) * 100)
 }
 
 // `set` has the positions of one, two or three tints.

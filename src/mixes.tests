@@ -89,6 +89,37 @@ test "stronger paint takes less, and a colorant with an unknown effect is never 
   expect mix_for(lab(-3.0, 0.0, 0.0), learned) == "none"
 }
 
+fn held_back_for(miss: Color, share: Share, learned: Effects = palette()) -> Mix? {
+  ticket = batch_of([], []).ticket
+  mix = best(ticket, miss, learned, 1.0) else panic("the miss is in reach")
+  mix.held_back(share, ticket, miss, learned, 1.0)
+}
+
+test "a share is taken of each amount, and the color is predicted from what's left" {
+  expect held_back_for(lab(-2.0, -3.0, 0.0), 75) == Mix {
+    shots: [Shot { colorant: "red", grams: 225 }, Shot { colorant: "white", grams: 150 }],
+    miss: lab(-0.5, -0.75, 0.0),
+    share: 75,
+  }
+}
+
+test "a share is rounded to the nearest 0.1 g, and halfway goes up" {
+  expect share_of(90.2, 80) == 72.2 and share_of(150.3, 80) == 120.2
+  expect share_of(100.3, 50) == 50.2 and share_of(100.1, 50) == 50.1
+  expect share_of(0.1, each(50, 99)) == 0.1
+  expect share_of(9_223_372_036_854_775.8, 100) == 9_223_372_036_854_775.8
+  expect share_of(9_223_372_036_854_775.8, 50) == 4_611_686_018_427_387.9
+}
+
+test "a share has to be predicted to pass, as it's rounded" {
+  expect shots_text(held_back_for(lab(5.0, 0.0, 0.0), 80)) == "400.000 black"
+  expect held_back_for(lab(5.0, 0.0, 0.0), 79) is none
+
+  // Exactly 80% would fail for both, but 400.08 g is rounded up by enough to pass.
+  expect shots_text(held_back_for(lab(5.001, 0.0, 0.0), 80)) == "400.100 black"
+  expect held_back_for(lab(5.004, 0.0, 0.0), 80) is none
+}
+
 // A slow model in whole numbers, so nothing is lost to rounding. It shares no code with `best`.
 // An effect is for 1 g in each kg, and the miss and the tolerance are in tenths.
 data Model { effects: List<List<Int>>, miss: List<Int>, tolerance: Int, kg: Int }
@@ -120,25 +151,38 @@ fn Model.amounts(self, set: [Int]) -> List<Int>? {
   })
 }
 
-fn Model.best(self) -> Text {
-  var usable = List<((Bool, Int, Int, List<Int>), Text)>()
+// The square of the miss that the amounts leave, on the scale of `limit`.
+fn Model.square(self, set: [Int], amounts: [Int]) -> Int {
+  var left = @miss.map(each => each * @kg)
+  for at, i in set {
+    for axis in 0..3 { left[axis] += @effects[i][axis] * amounts[at] }
+  }
+
+  dot(left, left)
+}
+
+fn Model.limit(self) -> Int { (@tolerance * @kg).pow(2) }
+
+fn amounts_text(set: [Int], amounts: [Int]) -> Text {
+  List.filled_by(set.size, at => "{amounts[at] / 10}.{amounts[at] % 10}00 c{set[at]}").join(" + ")
+}
+
+// Gives the best mix's amounts at this percentage, if they pass.
+fn Model.best(self, percent: Int = 100) -> Text {
+  var usable = List<((Bool, Int, Int, List<Int>), List<Int>)>()
   for bits in 1..1 << @effects.size {
     set = List.filled_by(@effects.size, i => i).filter(i => ((bits >> i) & 1) == 1)
     if set.size > 3 { continue }
     amounts = @amounts(set) else continue
-    var left = @miss.map(each => each * @kg), shots = List<Text>()
-    for at, i in set {
-      for axis in 0..3 { left[axis] += @effects[i][axis] * amounts[at] }
-      shots.push("{amounts[at] / 10}.{amounts[at] % 10}00 c{i}")
-    }
-
-    (square, limit) = (dot(left, left), (@tolerance * @kg).pow(2))
+    (square, limit) = (@square(set, amounts), @limit())
     if amounts.all(each => each > 0) and amounts.sum() <= 1000 * @kg and square <= limit {
-      usable.push(((4 * square > limit, set.size, amounts.sum(), set), shots.join(" + ")))
+      usable.push(((4 * square > limit, set.size, amounts.sum(), set), amounts))
     }
   }
 
-  usable.min_by(each => copy each.0)?.1 else "none"
+  ((_, _, _, set), amounts) = usable.min_by(each => copy each.0) else return "none"
+  given = amounts.map(each => each * percent / 100 + if each * percent % 100 >= 50 { 1 } else { 0 })
+  if @square(set, given) <= @limit() { amounts_text(set, given) } else { "none" }
 }
 
 fn color_of(numbers: [Int]) -> Color { lab(F64(numbers[0]), F64(numbers[1]), F64(numbers[2])) }
@@ -164,6 +208,11 @@ test "the mix is the one that exact arithmetic finds among all the sets" (seed: 
     }
 
     learned = knowing(List.filled_by(model.effects.size, i => ("c{i}", color_of(model.effects[i]))))
-    expect shots_text(best(ticket, color_of(model.miss).times(0.1), learned, 1.0)) == model.best()
+    miss = color_of(model.miss).times(0.1)
+    mix = best(ticket, miss, learned, 1.0)
+    expect shots_text(mix) == model.best()
+
+    share = Share(rng.between(50, 100))
+    expect shots_text(mix?.held_back(share, ticket, miss, learned, 1.0)) == model.best(share)
   }
 }
