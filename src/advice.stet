@@ -5,7 +5,7 @@ import ./color { Color }
 import ./effects { Effects }
 import ./lessons { Lesson }
 import ./mixers
-import ./mixes { Mix }
+import ./mixes { Mix, Share }
 import ./rounds { is_stirred_in }
 import ./sampling { Sampling }
 import ./strengths
@@ -42,7 +42,8 @@ spec fn is_founded(step: Step, batch: Batch, has_check: Bool, learned: Effects) 
   }
 }
 
-pub fn give(batches: [Batch]) -> Advice {
+// A batch that has no lesson yet is advised `share` of its mix.
+pub fn give(batches: [Batch], share: Share) -> Advice {
   claim identical(result.checks, checks.find(batches))
   claim result.steps.map(((i, _)) => i) == mixers.waiting(batches)
   claim every (i, step) in result.steps {
@@ -57,19 +58,20 @@ pub fn give(batches: [Batch]) -> Advice {
   learned = effects.learn(batches)
   found = checks.find(batches)
   in_doubt = Set.of(found.map(check => check.batch))
-  steps = mixers.waiting(batches).map(i => (i, step_for(batches[i], in_doubt.has(i), learned)))
+  steps =
+    mixers.waiting(batches).map(i => (i, step_for(batches[i], in_doubt.has(i), learned, share)))
   Advice { checks: found, steps }
 }
 
 // Whatever the premature samples read, and however late any sample was measured, the advice is the
 // same.
-pub proof fn premature_readings_change_no_advice(batches: [Batch], others: [Batch]) {
+pub proof fn premature_readings_change_no_advice(batches: [Batch], others: [Batch], share: Share) {
   require batches.size == others.size
   require every i, batch in batches {
     lessons.agree_when_stirred(batch, others[i]) and batch.unloaded == others[i].unloaded
   }
 
-  claim if give(batches) returns given and give(others) returns other_given {
+  claim if give(batches, share) returns given and give(others, share) returns other_given {
     identical(given, other_given)
   }
 
@@ -85,23 +87,33 @@ pub proof fn premature_readings_change_no_advice(batches: [Batch], others: [Batc
   }
 }
 
-fn step_for(batch: Batch, has_check: Bool, learned: Effects) -> Step {
+fn step_for(batch: Batch, has_check: Bool, learned: Effects, share: Share) -> Step {
   claim is_founded(result, batch, has_check, learned)
   claim identical(result, match settled_color(batch) {
     none => :sample(sampling.earliest(batch))
     some(_) if has_check => :check_reading
-    some(color) => step_from(batch.ticket, color, lessons.taught_by(batch), learned)
+    some(color) => step_from(batch.ticket, color, lessons.taught_by(batch), learned, share)
   })
 
   color = rounds.split(batch).last()?.trusted_color() else return :sample(sampling.earliest(batch))
   if has_check { return :check_reading }
-  step_from(batch.ticket, color, lessons.find(batch), learned)
+  step_from(batch.ticket, color, lessons.find(batch), learned, share)
 }
 
-fn step_from(ticket: Ticket, color: Color, taught: [Lesson], learned: Effects) -> Step {
+fn step_from(
+  ticket: Ticket,
+  color: Color,
+  taught: [Lesson],
+  learned: Effects,
+  share: Share,
+) -> Step {
   miss = ticket.miss(color)
   if ticket.allows(miss) { return :unload(miss) }
   strength = strengths.find(ticket, taught, learned)
   mix = mixes.best(ticket, miss, learned, strength else 1.0) else return :out_of_reach
-  :add(mix, strength)
+  has_lesson = taught.any(lesson => not lesson.additions.is_empty())
+  if has_lesson or share == mixes.whole { return :add(mix, strength) }
+
+  // Advised grams always have to be predicted to pass, so if the share isn't, the whole mix stands.
+  :add(mix.held_back(share, ticket, miss, learned, strength else 1.0) else mix, strength)
 }

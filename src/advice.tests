@@ -1,7 +1,9 @@
 import ./fixtures { add, batch_of, draw, lab, minute, palette }
 import ./mixes { Shot }
 
-fn step(batch: Batch, has_check: Bool = false) -> Step { step_for(batch, has_check, palette()) }
+fn step(batch: Batch, has_check: Bool = false, share: Share = 100) -> Step {
+  step_for(batch, has_check, palette(), share)
+}
 
 fn light(lightness: F64) -> Color { lab(lightness, 0.0, 0.0) }
 
@@ -20,7 +22,7 @@ test "a batch is sampled first, unless a trusted sample has all that was dispens
 
 test "a CHECK holds back both adding and unloading" {
   batch = batch_of([], [draw(10, light(each(50.0, 53.0, 999.0)))])
-  expect step(batch, has_check: true) == :check_reading
+  expect step(batch, has_check: true, share: each(100, 80)) == :check_reading
 }
 
 test "the last sample decides between unloading, adding and neither" {
@@ -37,4 +39,19 @@ test "a batch's strength comes from its lessons, which reach across a premature 
   shots = [add(15, "black", 60), add(18, "black", 40)]
   samples = [draw(10, light(55.0)), draw(17, light(F64(wild))), draw(30, light(53.0))]
   expect step(batch_of(shots, samples)) == :add(black(Shot { colorant: "black", grams: 150 }), 2.0)
+}
+
+test "any lesson ends the holding back, even an earlier one whose colorants cancel out" {
+  shots = [add(15, "black", 10), add(15, "white", 10)]
+  samples = [draw(10, light(53.0)), draw(30, light(53.0)), draw(40, light(53.0))]
+  expect step(batch_of(shots, samples), share: 80)
+    == :add(black(Shot { colorant: "black", grams: 300 }), none)
+}
+
+test "a shot at the very moment of a trusted draw makes a lesson, and an earlier one doesn't" {
+  samples = [draw(20, light(53.0)), draw(40, light(53.0))]
+  for (at, share) in [(5, 80), (20, 100)] {
+    expect step(batch_of([add(at, "black", 10)], samples), share: 80) is :add(mix, _)
+      and mix.share == share
+  }
 }

@@ -2,11 +2,12 @@
 import printf
 import ./advice { Step }
 import ./batches { Batch }
+import ./mixes { Share }
 import ./report
 import ./wording { coming_time_text, grams_text, number_text }
 
-pub fn write(batches: [Batch]) -> Text {
-  given = advice.give(batches)
+pub fn write(batches: [Batch], share: Share = mixes.whole) -> Text {
+  given = advice.give(batches, share)
   var text = ""
   for check in given.checks { text.add(report.check_line(batches[check.batch], check)) }
   for (position, step) in given.steps {
@@ -28,7 +29,8 @@ fn step_text(batch: Batch, step: Step) -> Text {
     :add(mix, strength) => {
       shots = mix.shots.map(shot => "{grams_text(shot.grams)} of {shot.colorant}").join(" + ")
       note = strength.map(factor => " (strength {number_text(factor)})") else ""
-      "add {shots}, for a predicted ΔE {number_text(mix.miss.length())}{note}"
+      ending = if mix.share == mixes.whole { "" } else { " ({mix.share}% of the mix)" }
+      "add {shots}, for a predicted ΔE {number_text(mix.miss.length())}{note}{ending}"
     }
     :out_of_reach => "no advice, as no known mix reaches the target"
   }

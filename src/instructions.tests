@@ -1,4 +1,5 @@
 // From the rows of the logs to the printed lines.
+import ./batches { Kilograms }
 import ./logs
 
 data Rows { mixer: Text = "", dispenser: Text = "", lab: Text = "" }
@@ -14,19 +15,27 @@ fn Rows.load(
   at: Str,
   batch: Str,
   mixer: Str,
-  kg: Int = 100,
+  kg: Kilograms = 100,
   stir_minutes: Int = 10,
   target: Str = "50,0,0",
+  tolerance: F64 = 1.0,
 ) {
-  @mixer.add("{stamp(at)},{batch},load,{mixer},{kg},{stir_minutes},{target},1\n")
+  @mixer.add("{stamp(at)},{batch},load,{mixer},{kg},{stir_minutes},{target},{tolerance}\n")
 }
 
 fn Rows.event(edit self, at: Str, batch: Str, event: Str) {
   @mixer.add("{stamp(at)},{batch},{event},,,,,,,\n")
 }
 
-fn Rows.load_and_start(edit self, at: Str, batch: Str, mixer: Str, kg: Int = 100) {
-  @load(at, batch, mixer, kg)
+fn Rows.load_and_start(
+  edit self,
+  at: Str,
+  batch: Str,
+  mixer: Str,
+  kg: Kilograms = 100,
+  tolerance: F64 = 1.0,
+) {
+  @load(at, batch, mixer, kg, tolerance: tolerance)
   @event(at, batch, "start")
 }
 
@@ -49,18 +58,18 @@ fn Rows.teach(edit self, colorant: Str, color: Str, suffix: Str = "") {
   @event("00:50", batch, "unload")
 }
 
-fn Rows.lines(self) -> List<Text> {
+fn Rows.lines(self, share: Share = 100) -> List<Text> {
   batches = logs.read_batches(
     "time,batch,event,mixer,kg,stir_minutes,target_l,target_a,target_b,tolerance\n{@mixer}",
     "time,batch,colorant,grams\n{@dispenser}",
     "drawn,measured,batch,l,a,b\n{@lab}",
   )
 
-  write(batches).lines().map(line => "{line}")
+  write(batches, share).lines().map(line => "{line}")
 }
 
 // Loads batches A, B and so on a minute apart from 01:00, and samples each 20 minutes later.
-fn Rows.sample_each(edit self, batches: [(Int, Str)]) {
+fn Rows.sample_each(edit self, batches: [(Kilograms, Str)]) {
   for i, (kg, color) in batches {
     batch = "ABCDEF"[i..i + 1]
     @load_and_start("01:0{i}", batch, "M{i + 1}", kg)
@@ -68,13 +77,18 @@ fn Rows.sample_each(edit self, batches: [(Int, Str)]) {
   }
 }
 
-test "a batch gets one, two or three colorants, or is unloaded" {
+fn five_known_colorants() -> Rows {
   var rows = Rows {}
   rows.teach("black", "52,-0.1,-0.3")
   rows.teach("white", "60.8,0,0.05")
   rows.teach("red", "58,5,1.5")
   rows.teach("yellow", "59.6,0.3,4")
   rows.teach("blue", "58,-1.5,-4")
+  rows
+}
+
+test "a batch gets one, two or three colorants, or is unloaded" {
+  var rows = five_known_colorants()
   rows.sample_each([
     (500, "52.4,0.1,0.2"),
     (500, "53,1.1,3.2"),
@@ -219,5 +233,92 @@ test "stirring that ends after the year 9999 doesn't get an earlier time" {
     "D in M4: sample from 23:59",
     "B in M2: sample from 9999-12-31 23:05",
     "C in M3: sample from 10000-01-01 00:05",
+  ]
+}
+
+test "a first correction is held back to its share, unless that's 100" {
+  var rows = five_known_colorants()
+  rows.sample_each([(500, "52.4,0.1,0.2"), (500, "53,1.1,3.2"), (800, "52,-1.2,-2")])
+  expect rows.lines(share: 80) == [
+    "A in M1: add 120.2 g of black, for a predicted ΔE 0.50 (80% of the mix)",
+    "B in M2: add 72.2 g of black + 311.4 g of blue, for a predicted ΔE 0.91 (80% of the mix)",
+    "C in M3: add 111.4 g of black + 139.3 g of red + 276.2 g of yellow, for a predicted ΔE 0.61 (80% of the mix)",
+  ]
+
+  expect rows.lines(share: 100) == [
+    "A in M1: add 150.3 g of black, for a predicted ΔE 0.13",
+    "B in M2: add 90.2 g of black + 389.2 g of blue, for a predicted ΔE 0.09",
+    "C in M3: add 139.2 g of black + 174.1 g of red + 345.2 g of yellow, for a predicted ΔE 0.00",
+  ]
+}
+
+test "half of a printed amount rounds up, so it's never 0 g" {
+  var rows = five_known_colorants()
+  rows.sample_each([(500, "51.6,0.1,0.2"), (0.5, "51.6,0,0")])
+  rows.load_and_start("01:02", "C", "M3", tolerance: 1.2)
+  rows.sample("01:22", "01:32", "C", "48.5,0,-0.1")
+  expect rows.lines(share: 50) == [
+    "A in M1: add 50.2 g of black, for a predicted ΔE 0.82 (50% of the mix)",
+    "B in M2: add 0.1 g of black, for a predicted ΔE 0.06 (50% of the mix)",
+    "C in M3: add 93.8 g of white, for a predicted ΔE 0.75 (50% of the mix)",
+  ]
+}
+
+test "only two trusted samples with an addition between them end the holding back" {
+  var rows = five_known_colorants()
+  for i, batch in ["A", "B", "C", "D", "E"] { rows.load_and_start("01:0{i}", batch, "M{i + 1}") }
+  rows.sample("01:20", "01:25", "A", "56,0.1,0.2")
+  rows.add("01:30", "A", "black", 45)
+  rows.sample("01:45", "01:50", "A", "52.4,0.055,0.065")
+
+  // B is tinted before its first sample, C is only sampled again, and D's first is premature.
+  rows.add("01:05", "B", "black", 50)
+  rows.sample("01:25", "01:30", "B", "52.4,0.1,0.2")
+  rows.sample("01:20", "01:25", "C", "52.4,0.1,0.2")
+  rows.sample("01:40", "01:45", "C", "52.4,0.1,0.2")
+  rows.sample("01:10", "01:15", "D", "57,0,0")
+  rows.add("01:20", "D", "black", 50)
+  rows.sample("01:40", "01:45", "D", "52.4,0.1,0.2")
+
+  rows.sample("01:20", "01:25", "E", "54,0,0")
+  rows.add("01:30", "E", "green", 40)
+  rows.sample("01:45", "01:50", "E", "52.4,0.1,0.2")
+  expect rows.lines(share: 90) == [
+    "A in M1: add 30 g of black, for a predicted ΔE 0.04",
+    "B in M2: add 27.1 g of black, for a predicted ΔE 0.27 (90% of the mix)",
+    "C in M3: add 27.1 g of black, for a predicted ΔE 0.27 (90% of the mix)",
+    "D in M4: add 27.1 g of black, for a predicted ΔE 0.27 (90% of the mix)",
+    "E in M5: add 30.1 g of black, for a predicted ΔE 0.13",
+  ]
+}
+
+test "a share changes no other step, and nor a strong batch's mix" {
+  var rows = five_known_colorants()
+  for i, batch in ["A", "B", "C", "D"] { rows.load_and_start("01:0{i}", batch, "M{i + 1}") }
+  rows.sample("01:20", "01:25", "A", "55.6,0.1,0.2")
+  rows.add("01:30", "A", "black", 10)
+  rows.sample("01:45", "01:50", "A", "54,0.08,0.14")
+  rows.sample("01:21", "01:30", "B", "50.3,0.2,-0.1")
+  rows.add("01:10", "C", "black", 20)
+  rows.sample("01:23", "01:30", "D", "20,0,0")
+  rows.load_and_start("01:04", "E", "M5", tolerance: 2.0)
+  rows.sample("01:24", "01:30", "E", "55,0.1,0.2")
+  expect rows.lines(share: 75) == [
+    "A in M1: add 25 g of black, for a predicted ΔE 0.03 (strength 1.98)",
+    "B in M2: unload, as it passed at ΔE 0.37",
+    "C in M3: sample from 01:20",
+    "D in M4: no advice, as no known mix reaches the target",
+    "E in M5: add 46.4 g of black, for a predicted ΔE 1.25 (75% of the mix)",
+  ]
+}
+
+test "a batch gets the whole mix if its share isn't predicted to pass" {
+  var rows = Rows {}
+  rows.teach("black", "52,0,0")
+  rows.sample_each([(100, "55,0,0"), (100, "55.2,0,0"), (100, "52,0,0.95")])
+  expect rows.lines(share: 80) == [
+    "A in M1: add 50 g of black, for a predicted ΔE 1.00 (80% of the mix)",
+    "B in M2: add 65 g of black, for a predicted ΔE 0.00",
+    "C in M3: add 25 g of black, for a predicted ΔE 0.95",
   ]
 }
