@@ -124,7 +124,8 @@
   are used, each multiplied by the batch's strength.
 
 ### Holding back
-- `--share` takes a whole number from 50 to 100, and only goes with `--next`, even if it's 100.
+- `--share` takes a whole number from 50 to 100, and only goes with `--next`, even if it's 100. If it's
+  given twice, only the last counts.
 - It's for a batch with no two trusted samples that have an addition between them. An addition counts
   even if its colorant's effect is unknown.
 - The mix is chosen first. The share is taken of each amount as it would be printed, and is rounded to

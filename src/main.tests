@@ -6,6 +6,10 @@ const mixer_log: Str = embed "../example/mixer.csv"
 const dispenser_log: Str = embed "../example/dispenser.csv"
 const lab_log: Str = embed "../example/lab.csv"
 const example_report: Str = embed "../example/report.txt"
+const morning_mixer_log: Str = embed "../example/morning/mixer.csv"
+const morning_dispenser_log: Str = embed "../example/morning/dispenser.csv"
+const morning_lab_log: Str = embed "../example/morning/lab.csv"
+const morning_share: Str = embed "../example/morning/share.txt"
 
 fn with_example(scene: fn()) {
   files: List<(Str, Str)> = [("m", mixer_log), ("d", dispenser_log), ("l", lab_log)]
@@ -42,6 +46,52 @@ test "--next refuses what the report refuses, with the same exit codes" with sce
     for files in ["m d l", "m l d", "m d x", "m d"] {
       expect run_command("--next {files}") == run_command(files)
     }
+  })
+}
+
+fn with_morning(scene: fn()) {
+  with_example(() => {
+    write_file("m", morning_mixer_log)
+    write_file("d", morning_dispenser_log)
+    write_file("l", morning_lab_log)
+    scene()
+  })
+}
+
+test "--share may come anywhere, and changes nothing if it's 100" with scenarios {
+  with_morning(() => {
+    for line in ["--next --share 80 m d l", "m d l --share 80 --next", "--share=80 --next m d l"] {
+      expect run_command(line) == CommandResult { stdout: morning_share }
+    }
+
+    expect run_command("--next --share 100 m d l") == run_command("--next m d l")
+    expect run_command("--next --share 50 m d l").stdout.lines()[0]
+      == "A-103 in M1: add 60.6 g of black, for a predicted ΔE 0.97 (50% of the mix)"
+  })
+}
+
+test "--share is refused by name without --next, or without a whole number from 50 to 100"
+    with scenarios {
+  with_morning(() => {
+    refusals: List<(Str, Str)> = [
+      ("--next --share 49 m d l", "--share: has to be a whole number from 50 to 100"),
+      ("--next --share 101 m d l", "--share: has to be a whole number from 50 to 100"),
+      ("--next --share -80 m d l", "--share: has to be a whole number from 50 to 100"),
+      ("--next --share 80.5 m d l", "--share has to be an integer"),
+      ("--next --share 80% m d l", "--share has to be an integer"),
+      ("--next --share m d l", "--share needs a value after it: PERCENT"),
+      ("--next m d l --share", "--share needs a value after it: PERCENT"),
+      ("--share 80 m d l", "--share only goes with --next"),
+      ("--share 100 m d l", "--share only goes with --next"),
+    ]
+
+    for (line, message) in refusals {
+      expect run_command(line)
+        == CommandResult { exit_code: 2, stderr: "shade: {message} (see --help)\n" }
+    }
+
+    // Here it's really a log that's missing.
+    expect run_command("--next --share 80 m d") == run_command("m d")
   })
 }
 
