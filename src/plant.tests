@@ -6,6 +6,7 @@ import ./checks
 import ./effects
 import ./instructions
 import ./logs
+import ./mixes { Share }
 import ./report
 import ./review { Review }
 
@@ -226,7 +227,9 @@ test "the order of the rows changes nothing" (seed: u64) {
   expect plant.report() == in_order
 }
 
-fn Plant.instructions(self) -> Text { instructions.write(@read().0.map(review => review.batch)) }
+fn Plant.instructions(self, share: Share = 100) -> Text {
+  instructions.write(@read().0.map(review => review.batch), share)
+}
 
 fn busy_plant(seed: u64, lab_seed: u64 = 0) -> Plant {
   var plant = Plant(seed, lab_seed)
@@ -252,7 +255,7 @@ fn Plant.dispense_advised(edit self, edit standing: Standing, shot: Str) {
 }
 
 // Checks a step against the truth, and carries it out unless it's to unload.
-fn Plant.carry_out(edit self, edit standing: Standing, step: Str) {
+fn Plant.carry_out(edit self, edit standing: Standing, step: Str, share: Share) {
   if not standing.is_color_known {
     if standing.is_running or standing.minutes_lacking == 0 {
       expect step == "sample from {stamp(standing.stirred_in_at)[11..16]}"
@@ -269,7 +272,8 @@ fn Plant.carry_out(edit self, edit standing: Standing, step: Str) {
   } else if standing.distance() <= 1.0 {
     expect step == "unload, as it passed at ΔE {standing.distance().to_fixed(2)}"
   } else if step != "no advice, as no known mix reaches the target" {
-    (shots, predicted) = step.trim_prefix("add ").cut_text(", for a predicted ΔE ")
+    advised = if share < 100 { step.trim_suffix(" ({share}% of the mix)") } else { step }
+    (shots, predicted) = advised.trim_prefix("add ").cut_text(", for a predicted ΔE ")
     for shot in shots.split_text(" + ") { @dispense_advised(edit standing, shot) }
     expect standing.distance() <= 1.0 and predicted == standing.distance().to_fixed(2)
   }
@@ -278,8 +282,8 @@ fn Plant.carry_out(edit self, edit standing: Standing, step: Str) {
 }
 
 // Returns the first word of each step.
-fn Plant.follow_advice(edit self) -> List<Text> {
-  text = @instructions()
+fn Plant.follow_advice(edit self, share: Share = 100) -> List<Text> {
+  text = @instructions(share)
   var waiting = copy @waiting, words = List<Text>()
   if waiting.is_empty() {
     expect text == "No batch is in a mixer.\n"
@@ -290,7 +294,7 @@ fn Plant.follow_advice(edit self) -> List<Text> {
   for i, line in text.lines() {
     (subject, some(step)) = line.cut_text(": ") else panic("each line has a step")
     expect subject == "B{waiting[i].batch.zero_pad(3)} in M{waiting[i].batch}"
-    @carry_out(edit waiting[i], step)
+    @carry_out(edit waiting[i], step, share)
     words.push(step.cut(' ').0)
   }
 
@@ -303,6 +307,20 @@ test "following the printed advice gives well-stirred samples, and paint that re
 ) {
   var plant = busy_plant(seed)
   for _ in 0..4 { _ = plant.follow_advice() }
+}
+
+test "paint really passes with a share of the mix, too" (seed: u64, share: Share) {
+  var plant = busy_plant(seed)
+  for _ in 0..4 { _ = plant.follow_advice(share) }
+}
+
+test "some of the plant's batches are held back, and one addition still finishes every batch" {
+  var plant = Plant(1, 1)
+  for batch in 0..200 { plant.run_chaotic_batch(batch) }
+  _ = plant.follow_advice(90)
+  expect plant.instructions(90).contains("(90% of the mix)")
+  for _ in 0..2 { _ = plant.follow_advice(90) }
+  expect plant.follow_advice(90).all(word => word == "unload,")
 }
 
 test "once all effects are known, one advised mix finishes every batch" {

@@ -27,3 +27,15 @@ timeout 40 "$PROGRAM" --next mixer.csv dispenser.csv lab.csv > next
 [ "$(wc -l < next)" -eq 100 ]
 [ "$(grep -c ': no advice, as no known mix reaches the target$' next)" = 50 ]
 [ "$(grep -c ': add 2000 g of c00, for a predicted ΔE 0.00$' next)" = 50 ]
+
+# Every batch has a lesson, so none is held back.
+timeout 40 "$PROGRAM" --next --share 90 mixer.csv dispenser.csv lab.csv > share
+cmp next share
+
+# Without their first samples, the waiting batches have none. 90% of the mix passes, but 80% doesn't.
+grep -v 'T06:40:00Z,B499[0-9][0-9],' lab.csv > no_lessons.csv
+timeout 40 "$PROGRAM" --next --share 90 mixer.csv dispenser.csv no_lessons.csv > share
+[ "$(grep -c ': no advice, as no known mix reaches the target$' share)" = 50 ]
+[ "$(grep -c ': add 1800 g of c00, for a predicted ΔE 0.72 (90% of the mix)$' share)" = 50 ]
+timeout 40 "$PROGRAM" --next --share 80 mixer.csv dispenser.csv no_lessons.csv > share
+cmp next share
