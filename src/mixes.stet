@@ -94,6 +94,20 @@ pub fn best(ticket: Ticket, miss: Color, learned: Effects, strength: F64) -> Mix
   chosen
 }
 
+pub spec fn shots_at(share: Share, mix: Mix) -> List<Shot> {
+  mix.shots.map(shot => Shot { ..shot, grams: share_of(shot.grams, share) })
+}
+
+pub spec fn should_pass(
+  shots: [Shot],
+  ticket: Ticket,
+  miss: Color,
+  learned: Effects,
+  strength: F64,
+) -> Bool {
+  predicted(miss, shots, ticket, learned, strength) is some(left) and ticket.allows(left)
+}
+
 // Returns this share of a usable mix, or none if so little isn't predicted to pass. `miss` is the
 // last sample's.
 pub fn Mix.held_back(
@@ -104,9 +118,19 @@ pub fn Mix.held_back(
   learned: Effects,
   strength: F64,
 ) -> Mix? {
+  proved require is_usable(self, ticket, miss, learned, strength)
+  claim (result is not none) == should_pass(shots_at(share, self), ticket, miss, learned, strength)
+  claim if result is some(mix) {
+    mix.share == share
+      and mix.shots == shots_at(share, self)
+      and is_usable(mix, ticket, miss, learned, strength)
+  }
+
   shots = @shots.map(shot => Shot { ..shot, grams: share_of(shot.grams, share) })
   var left = miss
-  for shot in shots {
+  for i, shot in shots {
+    invariant identical(predicted(miss, shots[..i], ticket, learned, strength), some(left))
+
     effect = learned.of(shot.colorant) else panic("a usable mix has only known colorants")
     left = left.plus(effect.times(strength).times(dose(shot.grams, ticket.paint)))
   }
@@ -116,6 +140,12 @@ pub fn Mix.held_back(
 
 // Rounds to the nearest 0.1 g. A tie goes up, so even half of 0.1 g isn't 0.
 fn share_of(grams: Grams, share: Share) -> Grams {
+  claim if grams > 0 and grams.units % 100 == 0 {
+    0 < result <= grams
+      and result.units % 100 == 0
+      and 100 * (result.units - 50) <= share * grams.units < 100 * (result.units + 50)
+  }
+
   tenths = i128(grams.units / 100)
   Grams.units(Int((tenths * share + 50) / 100) * 100)
 }
