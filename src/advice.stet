@@ -87,6 +87,67 @@ pub proof fn premature_readings_change_no_advice(batches: [Batch], others: [Batc
   }
 }
 
+// The same colorants, each above 0 g and no more than in the other mix.
+spec fn is_part_of(mix: Mix, other: Mix) -> Bool {
+  mix.shots.size == other.shots.size and every i, shot in mix.shots {
+    shot.colorant == other.shots[i].colorant and 0 < shot.grams <= other.shots[i].grams
+  }
+}
+
+spec fn differs_only_in_grams(step: Step, plain: Step) -> Bool {
+  :add(plain_mix, plain_strength) = plain else return identical(step, plain)
+  step is :add(mix, strength) and is_part_of(mix, plain_mix) and identical(strength, plain_strength)
+}
+
+// A share never changes a batch's step or its colorants, and no amount is 0 g or more than without
+// it.
+pub proof fn a_share_only_lessens_grams(batches: [Batch], share: Share) {
+  claim if give(batches, share) returns given and give(batches, mixes.whole) returns plain {
+    identical(given.checks, plain.checks)
+      and given.steps.size == plain.steps.size
+      and every i, (position, step) in given.steps {
+        position == plain.steps[i].0 and differs_only_in_grams(step, plain.steps[i].1)
+      }
+  }
+}
+
+spec fn follows_share(
+  step: Step,
+  plain: Step,
+  batch: Batch,
+  learned: Effects,
+  share: Share,
+) -> Bool {
+  :add(plain_mix, strength) = plain else return identical(step, plain)
+  color = settled_color(batch) else return false
+  shots = mixes.shots_at(share, plain_mix)
+  is_held_back = share < 100
+    and not lessons.has_lesson(batch)
+    and mixes.should_pass(shots, batch.ticket, batch.ticket.miss(color), learned, strength else 1.0)
+  plain_mix.share == 100
+    and if is_held_back {
+      step is :add(mix, _) and mix.shots == shots and mix.share == share
+    } else {
+      identical(step, plain)
+    }
+}
+
+// A batch is held back just when it has no lesson and the share should pass.
+pub proof fn only_first_corrections_are_held_back(batches: [Batch], share: Share) {
+  claim if give(batches, share) returns given and give(batches, mixes.whole) returns plain {
+    given.steps.size == plain.steps.size and every i, (position, step) in given.steps {
+      follows_share(step, plain.steps[i].1, batches[position], effects.learn(batches), share)
+    }
+  }
+
+  prove every batch in batches {
+    lessons.has_lesson(batch)
+      == lessons.taught_by(batch).any(lesson => not lesson.additions.is_empty())
+  } by {
+    lessons.additions_make_a_lesson(batch)
+  }
+}
+
 fn step_for(batch: Batch, has_check: Bool, learned: Effects, share: Share) -> Step {
   claim is_founded(result, batch, has_check, learned)
   claim identical(result, match settled_color(batch) {

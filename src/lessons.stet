@@ -41,6 +41,13 @@ pub spec fn lessons_along(batch: Batch, samples: [Sample]) -> List<Lesson> {
 
 pub spec fn taught_by(batch: Batch) -> List<Lesson> { lessons_along(batch, trusted_samples(batch)) }
 
+// Something was added between two of the batch's trusted samples.
+pub spec fn has_lesson(batch: Batch) -> Bool {
+  trusted = trusted_samples(batch)
+  trusted.size > 0
+    and not added_between(batch, trusted[0].drawn, trusted[trusted.size - 1].drawn).is_empty()
+}
+
 // The batches are the same, but for when their samples were measured and what the premature ones
 // read.
 pub spec fn agree_when_stirred(batch: Batch, other: Batch) -> Bool {

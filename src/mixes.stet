@@ -66,7 +66,9 @@ pub spec fn is_usable(
 
 // Returns the usable mix that's preferred to all others, for paint that has this miss.
 pub fn best(ticket: Ticket, miss: Color, learned: Effects, strength: F64) -> Mix? {
-  claim if result is some(mix) { is_usable(mix, ticket, miss, learned, strength) }
+  claim if result is some(mix) {
+    is_usable(mix, ticket, miss, learned, strength) and mix.share == whole
+  }
 
   tints = learned.colorants.keys().sorted().filter_map(colorant => {
     Tint { colorant, effect: (try learned.of(colorant)).times(strength) }
@@ -154,7 +156,9 @@ fn share_of(grams: Grams, share: Share) -> Grams {
 fn Search.consider(self, set: [Int], edit chosen: Mix?) {
   require 1 <= set.size <= 3
   claim identical(chosen, old chosen)
-    or (chosen is some(mix) and is_usable(mix, @ticket, @miss, @learned, @strength))
+    or (chosen is some(mix)
+      and is_usable(mix, @ticket, @miss, @learned, @strength)
+      and mix.share == whole)
 
   mix = @usable_mix(set) else return
   if chosen is some(rival) and rival.rank(@ticket) <= mix.rank(@ticket) { return }
@@ -170,7 +174,9 @@ fn milligrams_in(shots: [Shot]) -> i128 { shots.sum(shot => i128(shot.grams.unit
 
 fn Search.usable_mix(self, set: [Int]) -> Mix? {
   require 1 <= set.size <= 3
-  claim if result is some(mix) { is_usable(mix, @ticket, @miss, @learned, @strength) }
+  claim if result is some(mix) {
+    is_usable(mix, @ticket, @miss, @learned, @strength) and mix.share == whole
+  }
 
   doses = try best_doses(@miss, @tints, set)
   if doses[..set.size].any(each => each <= 0.0) { return none }

@@ -49,6 +49,12 @@ proof fn lessons_join_up(batch: Batch, samples: [Sample]) {
   }
 }
 
+pub proof fn additions_make_a_lesson(batch: Batch) {
+  claim has_lesson(batch) == taught_by(batch).any(lesson => not lesson.additions.is_empty())
+
+  if trusted_samples(batch).size > 0 { lessons_join_up(batch, trusted_samples(batch)) }
+}
+
 spec fn read_alike(samples: [Sample], others: [Sample]) -> Bool {
   samples.size == others.size and every i, sample in samples {
     sample.drawn == others[i].drawn and identical(sample.color, others[i].color)
