@@ -82,6 +82,20 @@ that isn't unloaded, and has no later load in its mixer. It gives the first step
   are all known. From 1.1 up, the mix and its prediction allow for it, and the line ends as in
   `(strength 1.99)`.
 
+### Holding back part of a first correction
+A batch's strength isn't known until it has a lesson: two trusted samples with an addition between
+them. Until then, `--share PERCENT` advises just that share of its mix.
+
+    tmp/shade --next --share 80 example/morning/mixer.csv example/morning/dispenser.csv example/morning/lab.csv
+
+    A-103 in M1: add 96.9 g of black, for a predicted ΔE 0.39 (80% of the mix)
+    A-104 in M2: sample from 10:20
+
+- PERCENT is a whole number from 50 to 100, and 100 holds nothing back. The option needs `--next`.
+- The mix is chosen as usual. Each amount's share is rounded to 0.1 g, and the ΔE is for those grams.
+- **If the share isn't predicted to pass, the batch gets the whole mix,** and its line has no such
+  ending. A higher PERCENT may then still hold something back.
+
 [NOTES.md](NOTES.md) has the finer rules.
 
 ## Limits
@@ -92,7 +106,8 @@ that isn't unloaded, and has no later load in its mixer. It gives the first step
   marked as an overshoot.
 - With times in whole minutes, a shot made just before a draw can fall in the next round.
 - A mixer that's stopped before a last shot is stirred in loses the wait until unloading.
-- Advice can overshoot in a strong paint until the batch has a lesson.
+- Advice can overshoot in a strong paint until the batch has a lesson. `--share` lessens that, but not
+  for the largest corrections: 80% of a mix won't pass if the batch is over about five tolerances off.
 - A sample that's still in the lab is unknown to the advice, which may ask for another.
 
 ## How sure it is
@@ -137,6 +152,11 @@ that isn't unloaded, and has no later load in its mixer. It gives the first step
   above 0, within the limit on their total. Those very grams are predicted to pass, by the effects times
   the strength. That holds because each mix is checked on every call. Finding the amounts, choosing
   among mixes, that none is missed, and the strength itself are only tested.
+- **Holding back.** All of that holds with `--share` too. It changes no batch's step and no colorant, and
+  no amount is 0 g or more than without it. A mix is held back just when the share is below 100, the batch
+  has no lesson, and the smaller amounts are predicted to pass, which is checked on every call. Each is
+  then its share to the nearest 0.1 g, with halfway rounded up. Reading the option, and the line's
+  ending, are only tested.
 
 **Checked at run time:** every row is well formed and falls within its batch's time in the mixer. A
 batch's additions and samples are in order of time, and its mixer's runs don't overlap.
@@ -158,10 +178,11 @@ panic, that the order of the rows changes nothing, and the command's files and e
   CHECK's three limits is tried from both sides, and a typo in the simulated plant has to be named with
   its true color.
 - Mixes are compared with a slow model that tries every set in exact arithmetic. The simulated plant
-  follows the printed advice, and has to get well-stirred samples and paint that really passes.
+  follows the printed advice, with and without `--share`, and has to get well-stirred samples and paint
+  that really passes.
 - Drawn timetables with many ties are refused just when two batches are in one mixer at once.
 - A script runs 50,000 batches, which take about a second and 170 MB, and runs them again with a typo
   and in a single mixer. Another runs one batch of 200,000 rounds.
   The fit's time grows with the cube of the number of colorants: 1,000 take seconds.
-- A third runs `--next` on 50,000 batches and 40 colorants, with 100 waiting, in under a second. A
-  batch's search for a mix can also grow with the cube of the number of colorants.
+- A third runs `--next` on 50,000 batches and 40 colorants, with 100 waiting, in under a second, and
+  again with `--share`. A batch's search for a mix can also grow with the cube of the number of colorants.
