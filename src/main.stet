@@ -16,7 +16,7 @@ data Options {
   lab: cli.File,  // drawn,measured,batch,l,a,b
   next: Bool,  // say what to do next with each batch in a mixer, in place of the report
   share: Share?,  // with --next, advise 50% to 100% of a first correction, if that should pass
-} where next or share is none, "--share only goes with --next"
+}
 
 Options is cli.Cli {
   mixer as "MIXER", dispenser as "DISPENSER", lab as "LAB", share as "--share PERCENT"
@@ -54,6 +54,10 @@ fn main() -> u8 {
     }
 
     return cli.report(e)
+  }
+
+  if options.share is not none and not options.next {
+    return cli.report(cli.invalid("shade", "--share only goes with --next"))
   }
 
   text = report_on(options) catch e {
