@@ -111,58 +111,63 @@ them. Until then, `--share PERCENT` advises just that share of its mix.
 - A sample that's still in the lab is unknown to the advice, which may ask for another.
 
 ## How sure it is
-**Proved,** for every run that gives a report or advice, with where each proof stops:
+**Proved,** for every run that gives a report or advice. All of these proofs stop at the same three
+places, which are only tested:
+- Reading the input: the command line, CSV and times, and turning the mixer's rows into a batch's weight,
+  target, tolerance and required stirring, and the times when it's loaded, stirred and leaves.
+- Arithmetic on colors: averaging them, subtracting them and comparing a difference with the tolerance.
+- Writing the output: that each line names the right batch, round and colorant, and shows the step,
+  grams, time or hours that were worked out. Each figure is rounded by itself.
+
+The rules, each with anything else that its proof leaves out:
 - **Grams.** Each dispenser row above 0 g is in exactly one round of its own batch, with its time,
   colorant and grams, and the rounds hold nothing else. A batch's row of the summary gives their sum.
 - **Readings.** Each laboratory row belongs to its batch's sample with that `drawn` time, and a sample
   is made of no other rows. Each sample ends exactly one round, and contains just the additions
-  dispensed before it was drawn, whenever it was measured. These two proofs start from parsed
-  rows. Parsing CSV and times, and the arithmetic of a mean, are only tested.
-- **Stirring.** A sample is trusted just when the mixer ran for the required time since the latest
-  addition, or else the loading, counted microsecond by microsecond. Otherwise it's premature. Turning
-  the mixer's rows into a batch's ticket, its runs and its times of loading and unloading is only tested.
+  dispensed before it was drawn, whenever it was measured.
+- **Stirring.** A sample is trusted if the mixer ran for the required time since the latest addition, or
+  since loading if there's none. Otherwise it's premature.
 - **Lessons.** There's exactly one from each trusted sample to the next, with just the additions made
-  between them. Each that has any goes to the fit once, with each colorant's total grams per kilogram,
-  and a known effect is the fit's estimate for that colorant. Subtracting colors, the fit itself and
-  which effects it leaves unknown are only tested.
+  between them. Each lesson with additions goes into the fit once, as each colorant's total grams per
+  kilogram. A known effect is the fit's estimate for that colorant. The fit itself, and which effects it
+  leaves unknown, are only tested.
 - **Premature samples teach nothing.** Whatever they read, and however late any sample was measured,
-  the same effects are learned, and the same readings get a CHECK, with the same best colors.
-- **A CHECK changes no effect or total of hours.** The marks are worked out without the CHECKs too, but
-  there's no claim about the stories' text. Which readings get one, and their best colors, is only tested.
+  the effects, the CHECKs and the advice are the same.
+- **A CHECK changes no effect or total of hours.** That it changes no mark isn't proved, though the marks
+  are worked out without it. Which readings get one, and their best colors, is only tested.
 - **Mixers.** No two batches are in one mixer at once, and no moment of a mixer's time is in two
-  rounds, so none is lost twice. When a batch leaves, and that a refusal names the right batches and
-  line, is only tested.
+  rounds, so none is lost twice.
 - **Never-sampled rounds.** One lasts from its first addition until the mixer has run for the required
-  time since its last, or until the unloading if that's sooner. With no unloading, it ends at its last.
+  time since its last, or until the unloading if that's sooner. With no unloading, it ends at its last
+  addition.
 - **Undos.** An undo always points to an earlier round of its batch that is marked as an overshoot.
-  That it's the right one, and which rounds count as overshoots, undos or avoidable, is only tested.
+  That it really worked against that overshoot isn't proved, and can be wrong after a round that's "not
+  judged" (see [REVIEWS.md](REVIEWS.md)). Which rounds count as overshoots or undos is only tested.
 - **Hours.** A batch's rounds don't overlap, and none loses more time than it took. A batch loses no
   more than its time in the mixer, which runs to its latest addition or sample if it isn't unloaded.
-  The total at the end of the report counts each round's loss once, and the causes' totals add up to
-  it. Writing a number as grams or hours, laying out the summary's rows and the causes' lines, and the
-  rest of the report's text are only tested. Each figure is rounded by itself.
+  The report's total counts each round's loss once, and the causes' totals add up to it. Which rounds
+  are avoidable, why, and how much of its time each one loses, are only tested.
 - **Advice.** Each waiting batch gets one step, in order, and no other batch does. You're only told to
   add or unload if the last sample is trusted and contains everything dispensed, and none of the batch's
-  samples has a CHECK. You're then told to unload just when that sample is within tolerance. What
-  premature samples read changes no step. Comparing a color with the tolerance, and putting a step's
-  grams and time into words, are only tested.
+  samples has a CHECK. You're then told to unload if that sample is within tolerance, and never otherwise.
 - **When to sample.** A sample drawn as advised isn't premature, so long as nothing more is added and a
-  running mixer keeps running. The advice is never a whole minute more than is needed.
+  running mixer keeps running. The wait is never a whole minute longer than is needed. The time is shown
+  at the UTC offset of the batch's `load` row, so it's an hour off if the clocks have changed since.
 - **Mixes.** An advised mix has one to three colorants with known effects, in whole tenths of a gram
-  above 0, within the limit on their total. Those very grams are predicted to pass, by the effects times
-  the strength. That holds because each mix is checked on every call. Finding the amounts, choosing
-  among mixes, that none is missed, and the strength itself are only tested.
-- **Holding back.** All of that holds with `--share` too. It changes no batch's step and no colorant, and
-  no amount is 0 g or more than without it. A mix is held back just when the share is below 100, the batch
-  has no lesson, and the smaller amounts are predicted to pass, which is checked on every call. Each is
-  then its share to the nearest 0.1 g, with halfway rounded up. Reading the option, and the line's
-  ending, are only tested.
+  above 0, and at most 100 g in all for each kilogram. It's checked on every call that those very grams
+  are predicted to pass, by the effects times the strength. That doesn't prove that the paint will pass.
+  Finding the amounts, choosing among mixes, missing none, and the strength itself are only tested.
+- **Holding back.** The rules for advice and mixes hold with `--share` too. It changes no batch's step
+  and no colorant, and no amount is 0 g or more than without it. With a share below 100, a batch that has
+  no lesson gets that share of each amount, to the nearest 0.1 g with halfway rounded up, if those grams
+  are predicted to pass. That's checked on every call. In every other case the mix stays whole.
 
 **Checked at run time:** every row is well formed and falls within its batch's time in the mixer. A
 batch's additions and samples are in order of time, and its mixer's runs don't overlap.
 
 **Only tested,** besides what's named above: that good logs are accepted, that damaged ones cause no
-panic, that the order of the rows changes nothing, and the command's files and exit codes.
+panic, that a refusal names the right line and batches, that the order of the rows changes nothing, and
+the command's files and exit codes.
 - A simulated plant checks the rounds, the stirring and the effects against what really happened.
 - It also makes known mistakes with eight colorants, in thirteen plans of tinting and mending, and
   checks each round's overshoots and their size, its undos and its lost time. Where an excess does part
