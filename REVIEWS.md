@@ -77,3 +77,87 @@ These follow the rules as written, but each could hurt a user. The worst come fi
 9. **A batch whose unload is missing is "Still in the mixer",** even after another is loaded there, while
    `--next` says `No batch is in a mixer.` Remove A-101's unload from example/ to see it. One of the owner's
    cases expects that line.
+
+## 2027-01-08, second review, of commit 634f2e3
+The code is the same as in the review above, so its findings stand, and aren't repeated here.
+
+**Tried,** on the built program:
+- 60,000 clumsily tinted batches with exact readings, each told again with a change that should leave its
+  marks alone. Renaming the colorants and making the middle samples premature changed none. Repeating
+  each sample did (bug 1).
+- 20,000 batches whose technician never gives more than the recipe.
+- The gaps that NOTES.md names for repeat samples, averaged readings, identical rows and unchecked effects.
+- Logs through pipes and a link, a closed output, and what a spreadsheet may write: a byte order mark,
+  UTF-16, decimal commas, blank and short rows, and quotes in a column of notes. Fractional
+  `stir_minutes` at their very edge.
+- 50,000 batches with colorants in fixed ratios, and with about 1,000 colorants that are each used once or
+  for a short while, and 10,000 with 20 colorants in each round. None took over 4 s, and nothing panicked.
+
+The cases are the logs in example/ plus batch B, as in the review above. A color is a sample of B.
+
+### Bugs
+**1. A repeat sample that reads exactly the same can erase a later undo and its lost hour.** It's rare:
+repeats changed the marks of 17 of the 60,000 batches, and which rounds are avoidable in 4.
+
+    14:20  (68, -2, -3)
+    15:00  1850 g of white, 210 g of yellow
+    15:20  (70.76, -1.80, -1.18)
+    16:00  230 g of blue, 510 g of yellow
+    16:20  (69.34, -2.13, 1.11)
+    17:00  570 g of white
+    17:20  (70.25, -2.12, 1.15)
+
+- The program says `UNDO: the 570 g of white only worked against round 3's overshoot` and `AVOIDABLE: 1.00 h
+  lost mending an overshoot`. Now add a sample at 16:21 that also reads (69.34, -2.13, 1.11). Both lines
+  go, and B loses 0.00 h, with no warning.
+- Both reports should give the white the same marks. The repeat changes neither the paint, nor the effects,
+  nor the overshoots that are marked. It should only take its own minute off the round, leaving 0.98 h.
+
+**2. A colorant is said to undo its own overshoot even when every effect is known.** This is bug 1 of the
+review above, but it needs no round that's "not judged", which is the only case that README.md warns of.
+It happened 72 times in the 60,000 batches.
+
+    14:20  (72, 0.95, 0)
+    15:00  250 g of black
+    15:20  (68.02, 0.90, -0.14)
+    16:00  1520 g of white
+    16:20  (70.45, 0.95, -0.04)
+    17:00  28 g of black
+    17:20  (70, 0.94, -0.06)
+
+- The program says of round 2 `OVERSHOOT: about 124 g of the 250 g of black was too much`, and of round 4
+  `UNDO: the 28 g of black only worked against round 2's overshoot`.
+- Round 4 shouldn't be called an undo of round 2, as more black can't work against too much black. It took
+  back a little of round 3's white. The hours lost are right.
+
+### For the owner to decide
+These follow the rules as written, but each could hurt a user. The worst come first.
+1. **A typo in a repeat sample decides the advice, with no CHECK.** B reads (74, 0, 0), gets 125 g of black,
+   and reads (72.01, -0.02, -0.07). A repeat is typed as 70.21, and B is told to `unload, as it passed at
+   ΔE 0.22`. The other way round, paint that had passed at 70.01 is told to take 564.6 g of black after a
+   repeat that's typed as 79.01. Nothing was added between the two samples, so they can't both be right.
+2. **A batch with a wide tolerance can switch off every CHECK.** Add 200 good batches that go from (72, 0, 0)
+   to (70.01, -0.02, -0.07) with 125 g of black. B goes from (74, 0, 0) to a mistyped (70.21, -0.02, -0.07)
+   with the same shot, and rightly gets a CHECK. Now add a batch with a tolerance of 3 that goes from
+   (76, 0, 0) to (69.9, -0.05, -0.14) with 250 g. It fits worst, but well enough for its own tolerance. So
+   no reading is named, there's nothing to correct, and B is told to unload.
+3. **Readings of one sample are averaged however far apart they are.** If B's 76 is a typo and a second row
+   corrects it to (67, 0, 0), paint that's too dark is told to `add 94 g of black`. The report shows only
+   the mean, and `--next` shows nothing.
+4. **An effect with a single lesson is unchecked, but shows a small error.** With 14.37 typed for A-102's
+   13.47, yellow's Δb goes from 4.062 to 2.937, still `±0.087`, and there's no CHECK. B at (70.4, -0.3, -4)
+   is told to add 671.9 g for 491.2 g. That goes for any new colorant, however long the log is.
+5. **A dispenser log whose rows were exported twice doubles the advice.** Every effect halves and still fits,
+   so B at (74, 0, 0) is told to add 501.4 g of black for 250.7 g, with no warning.
+6. **Two ditto marks in an ignored column swallow rows.** Give the dispenser log a `note` column, with a bare
+   `"` in its last two rows. That's valid CSV for one long cell, so A-103's 1500 g of white is in no round,
+   and the total falls from 2.87 h to 2.15 h, with no warning.
+7. **Hours lost are too few in three ordinary cases.**
+   - Confirming an overshoot hides most of its cost. B goes from (72, 0, 0) to (68.02, -0.05, -0.14) at 15:20
+     with 250 g of black, and is mended by white and a sample at 16:20. That loses an hour, but only 0.42 h
+     if a repeat is drawn at 15:55.
+   - A never-sampled round is let off stirring that was finished before it began. B gets 250 g of black at
+     15:00, a premature sample at 15:02, 1240 g of white at 16:00, and is unloaded at 16:15. The undo held
+     the mixer for 0.25 h, and loses 0.03 h.
+   - Mending paint that had passed is free if the shot that spoiled it was small. B passes at (69.2, 0, 0),
+     gets 28 g of black, and fails at (68.75, 0, -0.02). The round of white that follows isn't avoidable.
