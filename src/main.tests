@@ -1,5 +1,6 @@
 // These tests run the real main on a simulated machine.
 import tasks
+import time
 import server/scenarios { CommandResult, run_command, start_command, write_file }
 
 const mixer_log: Str = embed "../example/mixer.csv"
@@ -316,5 +317,53 @@ test "a damaged log is reported on or refused, without a panic or a hang" (
   _ = tasks.isolated(limits: tasks.Limits { cpu: :total(1s), memory: 1 << 28 }, () => {
     batches = logs.read_batches(texts[0], texts[1], texts[2]) catch _ { return 0 }
     report.write(batches, effects.learn(batches)).size + instructions.write(batches).size
+  })
+}
+
+// Runs the command on the example's logs, with more batches that are named B, C and so on. Each is
+// 500 kg, is stirred from 14:00, and has to come within 1 of (70, 0, 0). Its rows are shots, such
+// as "15:00 black,250", and readings, such as "15:20 68,0,0", which are measured ten minutes later.
+fn run_with_batches(options: Str, batches: [List<Str>]) -> Text {
+  var mixer: Text = mixer_log, dispenser: Text = dispenser_log, lab: Text = lab_log
+  for i, rows in batches {
+    batch = "BCDEF"[i..i + 1]
+    mixer.add("2027-01-04T14:00:00+01:00,{batch},load,M{i + 1},500,15,70,0,0,1\n")
+    mixer.add("2027-01-04T14:00:00+01:00,{batch},start,,,,,,,\n")
+    for row in rows {
+      (clock, some(cells)) = row.cut(' ') else panic("a row starts with its time")
+      at = time.parse("2027-01-04T{clock}:00+01:00") else panic("it's a time")
+      if cells.count(",") == 1 {
+        dispenser.add("{time.format(at)},{batch},{cells}\n")
+      } else {
+        lab.add("{time.format(at)},{time.format(at + 10m)},{batch},{cells}\n")
+      }
+    }
+  }
+
+  write_file("m", mixer)
+  write_file("d", dispenser)
+  write_file("l", lab)
+  outcome = run_command("m d l {options}")
+  expect outcome.exit_code == 0
+  outcome.stdout
+}
+
+test "kilograms of colorants that cancel aren't advised if less will pass" with scenarios {
+  with_example(() => {
+    advice = run_with_batches("--next", [
+      ["14:20 72,-0.6,0"],
+      ["14:20 70.2,1.2,0.2"],
+      ["14:20 69.9,1,0"],
+      ["14:20 69.8,3.7,-1.4"],
+      ["14:20 69.1,0,-0.55"],
+    ])
+
+    expect advice.lines() == [
+      "B in M1: add 124.9 g of black, for a predicted ΔE 0.63",
+      "C in M2: add 534.4 g of blue + 1542.4 g of white + 494 g of yellow, for a predicted ΔE 0.00",
+      "D in M3: add 28 g of blue, for a predicted ΔE 0.97",
+      "E in M4: add 1731.4 g of blue + 5670.5 g of white + 1847 g of yellow, for a predicted ΔE 0.00",
+      "F in M5: add 598.8 g of white + 62.3 g of yellow, for a predicted ΔE 0.06",
+    ]
   })
 }
