@@ -163,29 +163,59 @@ fn Model.square(self, set: [Int], amounts: [Int]) -> Int {
 
 fn Model.limit(self) -> Int { (@tolerance * @kg).pow(2) }
 
+// The amounts' own ΔEs total more than ten times the miss. Square roots can't be exact, so a total
+// within a billionth of the limit is taken to be on it.
+fn Model.is_wasteful(self, set: [Int], amounts: [Int]) -> Bool {
+  var total = 0.0
+  for at, i in set {
+    total += F64(dot(@effects[i], @effects[i]) * amounts[at].pow(2)).sqrt()
+  }
+
+  total / F64(dot(@miss, @miss) * @kg.pow(2)).sqrt() > 10.00000001
+}
+
 fn amounts_text(set: [Int], amounts: [Int]) -> Text {
   List.filled_by(set.size, at => "{amounts[at] / 10}.{amounts[at] % 10}00 c{set[at]}").join(" + ")
 }
 
 // Gives the best mix's amounts at this percentage, if they pass.
 fn Model.best(self, percent: Int = 100) -> Text {
-  var usable = List<((Bool, Int, Int, List<Int>), List<Int>)>()
+  var usable = List<((Bool, Bool, Int, Int, List<Int>), List<Int>)>()
   for bits in 1..1 << @effects.size {
     set = List.filled_by(@effects.size, i => i).filter(i => ((bits >> i) & 1) == 1)
     if set.size > 3 { continue }
     amounts = @amounts(set) else continue
     (square, limit) = (@square(set, amounts), @limit())
     if amounts.all(each => each > 0) and amounts.sum() <= 1000 * @kg and square <= limit {
-      usable.push(((4 * square > limit, set.size, amounts.sum(), set), amounts))
+      rank = (@is_wasteful(set, amounts), 4 * square > limit, set.size, amounts.sum(), set)
+      usable.push((rank, amounts))
     }
   }
 
-  ((_, _, _, set), amounts) = usable.min_by(each => copy each.0) else return "none"
+  ((_, _, _, _, set), amounts) = usable.min_by(each => copy each.0) else return "none"
   given = amounts.map(each => each * percent / 100 + if each * percent % 100 >= 50 { 1 } else { 0 })
   if @square(set, given) <= @limit() { amounts_text(set, given) } else { "none" }
 }
 
 fn color_of(numbers: [Int]) -> Color { lab(F64(numbers[0]), F64(numbers[1]), F64(numbers[2])) }
+
+// The colorants are only known to do what the model says at this strength.
+fn Model.compare(self, strength: F64, share: Share) {
+  ticket = Ticket {
+    ..batch_of([], []).ticket,
+    paint: Kilograms(@kg),
+    tolerance: F64(@tolerance) / 10.0,
+  }
+
+  learned = knowing(List.filled_by(@effects.size, i => {
+    ("c{i}", color_of(@effects[i]).times(1.0 / strength))
+  }))
+
+  miss = color_of(@miss).times(0.1)
+  mix = best(ticket, miss, learned, strength)
+  expect shots_text(mix) == @best()
+  expect shots_text(mix?.held_back(share, ticket, miss, learned, strength)) == @best(share)
+}
 
 // Small whole effects often tie, or lie in one plane.
 test "the mix is the one that exact arithmetic finds among all the sets" (seed: u64) {
@@ -201,18 +231,25 @@ test "the mix is the one that exact arithmetic finds among all the sets" (seed: 
       kg: [1, 3, 100, 750][rng.below(4)],
     }
 
-    ticket = Ticket {
-      ..batch_of([], []).ticket,
-      paint: Kilograms(model.kg),
-      tolerance: F64(model.tolerance) / 10.0,
+    model.compare(1.0, Share(rng.between(50, 100)))
+  }
+}
+
+// These colorants mostly lighten or darken, so they can only mend a hue by working against each
+// other. The batch is close enough that a mix which leaves its hue alone often passes too.
+test "colorants only cancel wastefully if no other mix passes, at any strength" (seed: u64) {
+  var rng = random.new(seed)
+  for _ in 0..20 {
+    model = Model {
+      effects: List.filled_by(rng.between(2, 6), _ => {
+        lightness = rng.between(5, 40) * if rng.chance(0.5) { 1 } else { -1 }
+        [lightness, rng.between(-1, 1), rng.between(-1, 1)]
+      }),
+      miss: [rng.between(-20, 20), rng.between(-12, 12), rng.between(-12, 12)],
+      tolerance: 10,
+      kg: [3, 100, 750][rng.below(3)],
     }
 
-    learned = knowing(List.filled_by(model.effects.size, i => ("c{i}", color_of(model.effects[i]))))
-    miss = color_of(model.miss).times(0.1)
-    mix = best(ticket, miss, learned, 1.0)
-    expect shots_text(mix) == model.best()
-
-    share = Share(rng.between(50, 100))
-    expect shots_text(mix?.held_back(share, ticket, miss, learned, 1.0)) == model.best(share)
+    model.compare([1.0, 2.0, 4.0][rng.below(3)], Share(rng.between(50, 100)))
   }
 }
