@@ -116,7 +116,7 @@
 - A set of colorants has no single best amounts if, to about a billionth, two of their effects lie on
   one line or three in one plane.
 - A prediction within a billionth of the tolerance, or of half of it, counts as within it. A strength
-  within a billionth of 1.1 counts as 1.1.
+  within a billionth of 1.1 counts as 1.1. A mix within a billionth of the limit isn't wasteful.
 - No amount is advised that's too large for the dispenser's log, which is about 9 billion tonnes.
 - A batch's strength is used unrounded, and has no upper limit. Its own lessons count toward the effects
   too. If the colorants cancel out in each of its lessons, it has no strength.

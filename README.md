@@ -76,8 +76,10 @@ that isn't unloaded, and has no later load in its mixer. It gives the first step
 
 - A **mix** is one, two or three colorants with known effects, in the amounts that come closest to the
   target, rounded to 0.1 g. It's **usable** if each is above 0 g, they total at most 100 g for each
-  kilogram, and the predicted color is within tolerance. A prediction within half the tolerance is
-  preferred, then fewer colorants, then fewer grams, and then earlier names.
+  kilogram, and the predicted color is within tolerance.
+- A mix is **wasteful** if the ΔEs that its amounts would each make alone, at the batch's strength, total
+  more than ten times the batch's ΔE. A mix that isn't wasteful is preferred, then a prediction within
+  half the tolerance, then fewer colorants, then fewer grams, and then earlier names.
 - A batch's **strength** is the factor on all effects that best fits its own lessons whose colorants
   are all known. From 1.1 up, the mix and its prediction allow for it, and the line ends as in
   `(strength 1.99)`.
@@ -108,6 +110,7 @@ them. Until then, `--share PERCENT` advises just that share of its mix.
 - A mixer that's stopped before a last shot is stirred in loses the wait until unloading.
 - Advice can overshoot in a strong paint until the batch has a lesson. `--share` lessens that, but not
   for the largest corrections: 80% of a mix won't pass if the batch is over about five tolerances off.
+- A wasteful mix is still advised if nothing else passes, and its line doesn't say so.
 - A sample that's still in the lab is unknown to the advice, which may ask for another.
 
 ## How sure it is
@@ -182,9 +185,9 @@ the command's files and exit codes.
 - Best colors and gains are compared with fitting again from scratch, on drawn lessons. Each of a
   CHECK's three limits is tried from both sides, and a typo in the simulated plant has to be named with
   its true color.
-- Mixes are compared with a slow model that tries every set in exact arithmetic. The simulated plant
-  follows the printed advice, with and without `--share`, and has to get well-stirred samples and paint
-  that really passes.
+- Mixes are compared with a slow model that tries every set in exact arithmetic, also on colorants that
+  nearly cancel. The simulated plant follows the printed advice, with and without `--share`, and has to
+  get well-stirred samples and paint that really passes.
 - Drawn timetables with many ties are refused just when two batches are in one mixer at once.
 - A script runs 50,000 batches, which take about a second and 170 MB, and runs them again with a typo
   and in a single mixer. Another runs one batch of 200,000 rounds.

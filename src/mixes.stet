@@ -17,6 +17,9 @@ pub data Mix { shots: List<Shot>, miss: Color, share: Share = whole }
 // A colorant with a known effect, which has been multiplied by the batch's strength.
 data Tint { colorant: Text, effect: Color }
 
+// A usable mix. It's wasteful if its colorants mostly cancel each other.
+data Candidate { mix: Mix, is_wasteful: Bool }
+
 // `miss` is the last sample's, and the tints are in order of name.
 type Search {
   ticket: Ticket,
@@ -30,6 +33,9 @@ type Search {
   }
 
 const most_grams_per_kilogram = 100
+
+// A mix is wasteful if its shots' own ΔEs total more than this many times the batch's.
+const most_change_per_miss = 10.0
 
 // Three effects that span less than this share of the most that they could are in one plane, but
 // for rounding error.
@@ -77,15 +83,15 @@ pub fn best(ticket: Ticket, miss: Color, learned: Effects, strength: F64) -> Mix
   search = Search { ticket, miss, learned: proof_only(learned), strength, tints }
 
   // Smaller sets come first, and then earlier names, so a later set has to be better to be chosen.
-  var chosen: Mix? = none
+  var chosen: Candidate? = none
   for i in 0..tints.size { search.consider([i], edit chosen) }
-  if chosen is some(mix) and ticket.half_allows(mix.miss) { return chosen }
+  if chosen is some(found) and found.beats_larger_sets(ticket) { return found.mix }
 
   for i in 0..tints.size {
     for j in i + 1..tints.size { search.consider([i, j], edit chosen) }
   }
 
-  if chosen is some(mix) and ticket.half_allows(mix.miss) { return chosen }
+  if chosen is some(found) and found.beats_larger_sets(ticket) { return found.mix }
 
   for i in 0..tints.size {
     for j in i + 1..tints.size {
@@ -93,7 +99,7 @@ pub fn best(ticket: Ticket, miss: Color, learned: Effects, strength: F64) -> Mix
     }
   }
 
-  chosen
+  chosen?.mix
 }
 
 pub spec fn shots_at(share: Share, mix: Mix) -> List<Shot> {
@@ -153,35 +159,39 @@ fn share_of(grams: Grams, share: Share) -> Grams {
 }
 
 // `set` has the positions of one, two or three tints.
-fn Search.consider(self, set: [Int], edit chosen: Mix?) {
+fn Search.consider(self, set: [Int], edit chosen: Candidate?) {
   require 1 <= set.size <= 3
   claim identical(chosen, old chosen)
-    or (chosen is some(mix)
-      and is_usable(mix, @ticket, @miss, @learned, @strength)
-      and mix.share == whole)
+    or (chosen is some(found)
+      and is_usable(found.mix, @ticket, @miss, @learned, @strength)
+      and found.mix.share == whole)
 
-  mix = @usable_mix(set) else return
-  if chosen is some(rival) and rival.rank(@ticket) <= mix.rank(@ticket) { return }
-  chosen = mix
+  candidate = @candidate(set) else return
+  if chosen is some(rival) and rival.rank(@ticket) <= candidate.rank(@ticket) { return }
+  chosen = candidate
 }
 
 // A lower rank is preferred.
-fn Mix.rank(self, ticket: Ticket) -> (Bool, Int, i128) {
-  (not ticket.half_allows(@miss), @shots.size, milligrams_in(@shots))
+fn Candidate.rank(self, ticket: Ticket) -> (Bool, Bool, Int, i128) {
+  (@is_wasteful, not ticket.half_allows(@mix.miss), @mix.shots.size, milligrams_in(@mix.shots))
+}
+
+fn Candidate.beats_larger_sets(self, ticket: Ticket) -> Bool {
+  not @is_wasteful and ticket.half_allows(@mix.miss)
 }
 
 fn milligrams_in(shots: [Shot]) -> i128 { shots.sum(shot => i128(shot.grams.units)) }
 
-fn Search.usable_mix(self, set: [Int]) -> Mix? {
+fn Search.candidate(self, set: [Int]) -> Candidate? {
   require 1 <= set.size <= 3
-  claim if result is some(mix) {
-    is_usable(mix, @ticket, @miss, @learned, @strength) and mix.share == whole
+  claim if result is some(found) {
+    is_usable(found.mix, @ticket, @miss, @learned, @strength) and found.mix.share == whole
   }
 
   doses = try best_doses(@miss, @tints, set)
   if doses[..set.size].any(each => each <= 0.0) { return none }
 
-  var shots = List<Shot>(), miss = @miss
+  var shots = List<Shot>(), miss = @miss, changes_alone = 0.0
   for i, position in set {
     invariant identical(predicted(@miss, shots, @ticket, @learned, @strength), some(miss))
 
@@ -189,12 +199,17 @@ fn Search.usable_mix(self, set: [Int]) -> Mix? {
     grams = try rounded_grams(doses[i], @ticket.paint)
     if grams <= 0 { return none }
     shots.push(Shot { colorant: tint.colorant, grams })
-    miss = miss.plus(tint.effect.times(dose(grams, @ticket.paint)))
+    change = tint.effect.times(dose(grams, @ticket.paint))
+    miss = miss.plus(change)
+    changes_alone += change.length()
   }
 
   is_too_much = milligrams_in(shots) > i128(@ticket.paint.units) * most_grams_per_kilogram
   if is_too_much or not @ticket.allows(miss) { return none }
-  Mix { shots, miss }
+
+  // The margin keeps rounding from deciding a total that's really at the limit.
+  is_wasteful = changes_alone > most_change_per_miss * @miss.length() * (1.0 + 1.0e-9)
+  Candidate { mix: Mix { shots, miss }, is_wasteful }
 }
 
 // Rounds to the nearest 0.1 g. The margin keeps floating point from deciding a tie, which goes up.

@@ -41,6 +41,22 @@ test "fewer grams are preferred, and then earlier names" {
     == "100.000 b"
 }
 
+// 100 g each of these two make this ΔE alone, and together just take 1.3 from the redness.
+fn opposites(distance: F64) -> List<(Text, Color)> {
+  lightness = (distance.powi(2) - 0.65.powi(2)).sqrt()
+  [("dark", lab(-lightness, -0.65, 0.0)), ("light", lab(lightness, -0.65, 0.0))]
+}
+
+test "a mix is wasteful above ten times the miss, and is then the last resort" {
+  (miss, both) = (lab(0.0, 1.3, 0.0), "100.000 dark + 100.000 light")
+
+  // Olive only just passes.
+  olive: List<(Text, Color)> = [("olive", lab(0.0, -0.8, 0.6))]
+  expect mix_for(miss, knowing(opposites(6.5) + olive)) == both
+  expect mix_for(miss, knowing(opposites(6.501) + olive)) == "104.000 olive"
+  expect mix_for(miss, knowing(opposites(6.501))) == both
+}
+
 test "a prediction has to be within the tolerance" {
   black = knowing([("black", lab(-1.0, 0.0, 0.0))])
   expect mix_for(lab(2.0, 0.6, 0.8), black) == "200.000 black"
