@@ -367,3 +367,38 @@ test "kilograms of colorants that cancel aren't advised if less will pass" with 
     ]
   })
 }
+
+test "a repeat sample that's farther than the tolerance from the one before is drawn again"
+    with scenarios {
+  with_example(() => {
+    advice = run_with_batches("--next", [
+      ["14:20 74,0,0", "15:00 black,125", "15:20 72.01,-0.02,-0.07", "15:40 70.21,-0.02,-0.07"],
+      ["14:20 72,0,0", "15:00 black,125", "15:20 70.01,-0.02,-0.07", "15:40 79.01,-0.02,-0.07"],
+      ["14:20 70.2,0,0", "14:40 72,0,0", "15:00 72.1,0,0"],
+      ["14:20 71.5,0,0", "14:40 70.5,0,0"],
+      ["14:05 75,0,0", "14:40 70.5,0,0"],
+    ])
+
+    expect advice.lines() == [
+      "B in M1: sample again, as its last two samples are ΔE 1.80 apart",
+      "C in M2: sample again, as its last two samples are ΔE 9.00 apart",
+      "D in M3: add 131.6 g of black, for a predicted ΔE 0.08",
+      "E in M4: unload, as it passed at ΔE 0.50",
+      "F in M5: unload, as it passed at ΔE 0.50",
+    ]
+  })
+}
+
+test "a strong paint gets its advice once a repeat sample confirms the reading" with scenarios {
+  with_example(() => {
+    advice = run_with_batches("--next", [
+      ["14:20 74,0,0", "15:00 black,200", "15:20 67.63,-0.07,-0.22", "15:40 67.6,-0.07,-0.22"],
+    ])
+
+    expect advice.lines() == [
+      "CHECK: batch B's 14:20 sample read (74.00, 0.00, 0.00), but (70.82, -0.03, -0.11) would fit best",
+      "CHECK: batch B's 15:20 sample read (67.63, -0.07, -0.22), but (70.81, -0.04, -0.11) would fit best",
+      "B in M1: add 860.5 g of white, for a predicted ΔE 0.12 (strength 1.75)",
+    ]
+  })
+}
