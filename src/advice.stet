@@ -27,18 +27,28 @@ spec fn settled_color(batch: Batch) -> Color? {
   if has_everything and is_stirred_in(batch, sample.drawn) { sample.color } else { none }
 }
 
+// How the last trusted sample differs from the trusted one before it, if nothing was added between.
+spec fn repeat_gap(batch: Batch) -> Color? {
+  trusted = lessons.trusted_samples(batch)
+  if trusted.size < 2 { return none }
+  (before, last) = (trusted[trusted.size - 2], trusted[trusted.size - 1])
+  is_repeat = lessons.added_between(batch, before.drawn, last.drawn).is_empty()
+  if is_repeat { last.color.minus(before.color) } else { none }
+}
+
 // What each step may rest on.
 spec fn is_founded(step: Step, batch: Batch, has_check: Bool, learned: Effects) -> Bool {
   color = settled_color(batch) else return step is :sample(_)
   ticket = batch.ticket
+  is_believed = if repeat_gap(batch) is some(gap) { ticket.allows(gap) } else { not has_check }
   match step {
     :sample(_) => false
-    :check_reading => has_check
-    :unload(miss) => not has_check and identical(miss, ticket.miss(color)) and ticket.allows(miss)
-    :add(mix, strength) => not has_check
+    :check_reading => has_check and repeat_gap(batch) is none
+    :unload(miss) => is_believed and identical(miss, ticket.miss(color)) and ticket.allows(miss)
+    :add(mix, strength) => is_believed
       and not ticket.allows(ticket.miss(color))
       and mixes.is_usable(mix, ticket, ticket.miss(color), learned, strength else 1.0)
-    :out_of_reach => not has_check and not ticket.allows(ticket.miss(color))
+    :out_of_reach => is_believed and not ticket.allows(ticket.miss(color))
   }
 }
 
@@ -61,6 +71,20 @@ pub fn give(batches: [Batch], share: Share) -> Advice {
   steps =
     mixers.waiting(batches).map(i => (i, step_for(batches[i], in_doubt.has(i), learned, share)))
   Advice { checks: found, steps }
+}
+
+// If nothing has gone in since the last sample but one, and that's trusted, nobody is told to add
+// or unload unless the last sample agrees with it.
+pub proof fn no_action_on_a_contradicted_sample(batches: [Batch], share: Share) {
+  claim if give(batches, share) returns given {
+    every (i, step) in given.steps {
+      if step is :add(_, _) | :unload(_) and batches[i].samples is [.., before, last] {
+        not is_stirred_in(batches[i], before.drawn)
+          or batches[i].additions.any(addition => addition.at >= before.drawn)
+          or batches[i].ticket.allows(last.color.minus(before.color))
+      }
+    }
+  }
 }
 
 // Whatever the premature samples read, and however late any sample was measured, the advice is the
