@@ -23,6 +23,8 @@
 12. A sample drawn as advised is never premature.
 13. `--share` never changes which step a batch gets, or which colorants are advised.
 14. No advised amount is ever 0 g, or more than it would be without `--share`.
+15. Nobody is told to add or unload on a repeat sample that's farther than the tolerance from the trusted
+    one before it.
 
 ## Other rules
 ### Logs
@@ -69,7 +71,7 @@
   lessons the least sum of squared misses. Its gain is how much that sum would fall. A sample with no
   single best color is skipped.
 - Two trusted samples with nothing added between them don't count toward a CHECK, as that lesson isn't
-  in the fit or the typical miss. So a repeat sample doesn't expose a typo.
+  in the fit or the typical miss. So a repeat sample neither brings a CHECK nor takes one away.
 - A sample gets a CHECK if its gain is at least 99% of the greatest in the logs, above its batch's
   tolerance squared, and above 25 times the square of the typical miss with its best color in place.
 - Colorants whose doses keep a ratio to about a millionth count as one, as in the typical miss. A gain
@@ -112,6 +114,8 @@
 - With `stir_minutes` of 0, a sample doesn't wait for the minute after a shot. A shot at 10:25:00 gives
   `sample from 10:25`, and a sample logged at 10:25:00 doesn't contain it, so the advice is then to
   sample again.
+- Only a batch's last two samples are compared, and a gap within a billionth of the tolerance counts as
+  within it. A repeat that agrees lifts the hold of every CHECK in its batch, until more is added.
 - An amount that's halfway between two tenths of a gram is rounded up.
 - A set of colorants has no single best amounts if, to about a billionth, two of their effects lie on
   one line or three in one plane.

@@ -69,11 +69,14 @@ that isn't unloaded, and has no later load in its mixer. It gives the first step
 | If the batch | The step is |
 |-|-|
 | has no sample since its latest addition, or its last is premature | `sample from 10:25`, or `start the mixer, stir for 7 min, then sample` |
-| has a sample with a CHECK | `no advice until its reading is checked` |
+| has a repeat that's farther than the tolerance from the sample before | `sample again, as its last two samples are ΔE 1.80 apart` |
+| has a sample with a CHECK, and no repeat | `no advice until its reading is checked` |
 | is within tolerance | `unload, as it passed at ΔE 0.37` |
 | has a usable mix | `add 90.2 g of black + 389.2 g of blue, for a predicted ΔE 0.09` |
 | has none | `no advice, as no known mix reaches the target` |
 
+- A batch has a **repeat** if its last two samples are both trusted, with nothing added between them or
+  since. If they agree, the advice rests on the last one, and any CHECK lines are still printed.
 - A **mix** is one, two or three colorants with known effects, in the amounts that come closest to the
   target, rounded to 0.1 g. It's **usable** if each is above 0 g, they total at most 100 g for each
   kilogram, and the predicted color is within tolerance.
@@ -111,6 +114,7 @@ them. Until then, `--share PERCENT` advises just that share of its mix.
 - Advice can overshoot in a strong paint until the batch has a lesson. `--share` lessens that, but not
   for the largest corrections: 80% of a mix won't pass if the batch is over about five tolerances off.
 - A wasteful mix is still advised if nothing else passes, and its line doesn't say so.
+- A typo in a repeat goes unnoticed if it's smaller than the tolerance.
 - A sample that's still in the lab is unknown to the advice, which may ask for another.
 
 ## How sure it is
@@ -151,8 +155,10 @@ The rules, each with anything else that its proof leaves out:
   The report's total counts each round's loss once, and the causes' totals add up to it. Which rounds
   are avoidable, why, and how much of its time each one loses, are only tested.
 - **Advice.** Each waiting batch gets one step, in order, and no other batch does. You're only told to
-  add or unload if the last sample is trusted and contains everything dispensed, and none of the batch's
-  samples has a CHECK. You're then told to unload if that sample is within tolerance, and never otherwise.
+  add or unload if the last sample is trusted and contains everything dispensed. If it's a repeat, it has
+  to be within the tolerance of the trusted sample before it, or you're told to sample again. If it isn't,
+  none of the batch's samples may have a CHECK. You're then told to unload if the last sample is within
+  tolerance, and never otherwise.
 - **When to sample.** A sample drawn as advised isn't premature, so long as nothing more is added and a
   running mixer keeps running. The wait is never a whole minute longer than is needed. The time is shown
   at the UTC offset of the batch's `load` row, so it's an hour off if the clocks have changed since.

@@ -10,8 +10,11 @@ import ./rounds { is_stirred_in }
 import ./sampling { Sampling }
 import ./strengths
 
+part proofs/advice
+
 pub type Step =
   | sample(Sampling)
+  | sample_again(gap: Color)  // The last two samples are of the same paint, but differ by this.
   | check_reading
   | unload(miss: Color)
   | add(Mix, strength: F64?)
@@ -43,6 +46,7 @@ spec fn is_founded(step: Step, batch: Batch, has_check: Bool, learned: Effects) 
   is_believed = if repeat_gap(batch) is some(gap) { ticket.allows(gap) } else { not has_check }
   match step {
     :sample(_) => false
+    :sample_again(gap) => identical(repeat_gap(batch), some(gap)) and not ticket.allows(gap)
     :check_reading => has_check and repeat_gap(batch) is none
     :unload(miss) => is_believed and identical(miss, ticket.miss(color)) and ticket.allows(miss)
     :add(mix, strength) => is_believed
@@ -84,6 +88,31 @@ pub proof fn no_action_on_a_contradicted_sample(batches: [Batch], share: Share) 
           or batches[i].ticket.allows(last.color.minus(before.color))
       }
     }
+  }
+
+  prove every batch in batches { has_gap_if_repeated(batch) } by { last_two_give_the_gap(batch) }
+}
+
+// A batch that's told to sample again has been stirred enough already.
+pub proof fn sampling_again_is_never_premature(batches: [Batch], share: Share, drawn: Moment) {
+  claim if give(batches, share) returns given {
+    every (i, step) in given.steps {
+      if step is :sample_again(_)
+          and batches[i].samples.last() is some(last)
+          and drawn >= last.drawn {
+        is_stirred_in(batches[i], drawn)
+      }
+    }
+  }
+
+  prove every batch in batches {
+    if settled_color(batch) is not none
+        and batch.samples.last() is some(last)
+        and drawn >= last.drawn {
+      is_stirred_in(batch, drawn)
+    }
+  } by {
+    if batch.samples.last() is some(last) { rounds.stays_stirred_in(batch, last.drawn, drawn) }
   }
 }
 
@@ -176,22 +205,30 @@ fn step_for(batch: Batch, has_check: Bool, learned: Effects, share: Share) -> St
   claim is_founded(result, batch, has_check, learned)
   claim identical(result, match settled_color(batch) {
     none => :sample(sampling.earliest(batch))
-    some(_) if has_check => :check_reading
-    some(color) => step_from(batch.ticket, color, lessons.taught_by(batch), learned, share)
+    some(color) =>
+      step_from(batch.ticket, color, lessons.taught_by(batch), has_check, learned, share)
   })
 
   color = rounds.split(batch).last()?.trusted_color() else return :sample(sampling.earliest(batch))
-  if has_check { return :check_reading }
-  step_from(batch.ticket, color, lessons.find(batch), learned, share)
+  step_from(batch.ticket, color, lessons.find(batch), has_check, learned, share)
 }
 
 fn step_from(
   ticket: Ticket,
   color: Color,
   taught: [Lesson],
+  has_check: Bool,
   learned: Effects,
   share: Share,
 ) -> Step {
+  // A last lesson with no additions is a repeat sample, which settles the color whatever the fit
+  // says.
+  if taught.last() is some(repeat) and repeat.additions.is_empty() {
+    if not ticket.allows(repeat.change) { return :sample_again(repeat.change) }
+  } else if has_check {
+    return :check_reading
+  }
+
   miss = ticket.miss(color)
   if ticket.allows(miss) { return :unload(miss) }
   strength = strengths.find(ticket, taught, learned)

@@ -26,11 +26,41 @@ test "a CHECK holds back both adding and unloading" {
 }
 
 test "the last sample decides between unloading, adding and neither" {
-  earlier = draw(10, light(each(50.0, 60.0)))
-  expect step(batch_of([], [earlier, draw(20, light(51.0))])) == :unload(light(1.0))
-  expect step(batch_of([], [earlier, draw(20, light(53.0))]))
+  (earlier, shots) = (draw(10, light(each(50.0, 60.0))), [add(10, "violet", 100)])
+  expect step(batch_of(shots, [earlier, draw(20, light(51.0))])) == :unload(light(1.0))
+  expect step(batch_of(shots, [earlier, draw(20, light(53.0))]))
     == :add(black(Shot { colorant: "black", grams: 300 }), none)
-  expect step(batch_of([], [earlier, draw(20, light(999.0))])) == :out_of_reach
+  expect step(batch_of(shots, [earlier, draw(20, light(999.0))])) == :out_of_reach
+}
+
+fn repeated(before: F64, last: F64) -> Batch {
+  batch_of([], [draw(10, light(before)), draw(20, light(last))])
+}
+
+test "a repeat decides if it's within the tolerance of the sample before, CHECK or no CHECK" {
+  has_check = each(false, true)
+  expect step(repeated(52.0, 51.0), has_check) == :unload(light(1.0))
+  expect step(repeated(52.0, 53.0), has_check)
+    == :add(black(Shot { colorant: "black", grams: 300 }), none)
+  expect step(repeated(999.0, 999.0), has_check) == :out_of_reach
+  expect step(repeated(50.75, 49.5), has_check) == :sample_again(light(-1.25))
+  expect step(repeated(60.0, 999.0), has_check) == :sample_again(light(939.0))
+}
+
+test "a premature sample or an earlier repeat neither contradicts nor confirms the last sample" {
+  color = light(each(50.0, 60.0))
+  after_premature = batch_of([], [draw(9, color), draw(20)])
+  after_repeat = batch_of([add(20, "violet", 1)], [draw(10, color), draw(20), draw(30)])
+  for batch in [after_premature, after_repeat] {
+    expect step(batch) == :unload(light(0.0))
+    expect step(batch, has_check: true) == :check_reading
+  }
+}
+
+test "a shot since a repeat has to be sampled first" {
+  samples = [draw(10, light(each(50.0, 60.0))), draw(20)]
+  expect step(batch_of([add(20, "black", 1)], samples), each(false, true))
+    == :sample(:from(minute(30)))
 }
 
 test "a batch's strength comes from its lessons, which reach across a premature sample" (

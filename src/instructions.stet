@@ -24,6 +24,8 @@ fn step_text(batch: Batch, step: Step) -> Text {
   match step {
     :sample(:from(at)) => "sample from {coming_time_text(batch, at)}"
     :sample(:after_stirring(lacking)) => "start the mixer, stir for {lacking / 1m} min, then sample"
+    :sample_again(gap) =>
+      "sample again, as its last two samples are ΔE {number_text(gap.length())} apart"
     :check_reading => "no advice until its reading is checked"
     :unload(miss) => "unload, as it passed at ΔE {number_text(miss.length())}"
     :add(mix, strength) => {

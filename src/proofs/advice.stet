@@ -1,0 +1,23 @@
+// Why a batch's last two samples, if they're trusted, are also its last two trusted samples.
+part of advice
+
+spec fn has_gap_if_repeated(batch: Batch) -> Bool {
+  [.., before, last] = batch.samples else return true
+  is_repeat = is_stirred_in(batch, before.drawn)
+    and is_stirred_in(batch, last.drawn)
+    and batch.additions.all(addition => addition.at < before.drawn)
+  not is_repeat or identical(repeat_gap(batch), some(last.color.minus(before.color)))
+}
+
+proof fn last_two_give_the_gap(batch: Batch) {
+  claim has_gap_if_repeated(batch)
+
+  if batch.samples.size >= 2 {
+    at = batch.samples.size - 2
+    filter_join(
+      batch.samples[..at],
+      batch.samples[at..],
+      sample => is_stirred_in(batch, sample.drawn),
+    )
+  }
+}
