@@ -402,3 +402,19 @@ test "a strong paint gets its advice once a repeat sample confirms the reading" 
     ]
   })
 }
+
+test "a tiny shot gives no strength" with scenarios {
+  with_example(() => {
+    advice = run_with_batches("--next", [
+      ["14:20 74,0,0", "15:00 black,1", "15:20 73.92,0,0"],
+      ["14:20 74,0,0", "15:00 black,30", "15:20 73.28,-0.01,-0.02"],
+      ["14:20 74,0,0", "15:00 black,33", "15:20 73.21,-0.01,-0.03"],
+    ])
+
+    expect advice.lines() == [
+      "B in M1: add 244.7 g of black, for a predicted ΔE 0.14",
+      "C in M2: add 204.7 g of black, for a predicted ΔE 0.14",
+      "D in M3: add 133.8 g of black, for a predicted ΔE 0.15 (strength 1.50)",
+    ]
+  })
+}
