@@ -1,3 +1,4 @@
+import random
 import ./batches { Addition }
 import ./color { Color }
 import ./fixtures { add, batch_of, lab, palette }
@@ -41,4 +42,30 @@ test "a lesson is left out if a colorant is unknown, or nothing was expected of 
   left_out = lesson(shots[each(0..4)], lab(1.0, 1.0, 1.0).times(each(-9.0, 9.0)))
   expect strength_of([]) == "none" and strength_of([left_out]) == "none"
   expect strength_of([left_out, darkened(100, 2.0)]) == "2.000"
+}
+
+// The shots run from far too small to see up to ten times the tolerance, and some nearly cancel.
+test "readings that are a tenth of the tolerance off never put the strength out by a fifth" (
+  seed: u64,
+) {
+  var rng = random.new(seed)
+  for _ in 0..20 {
+    (scale, truth) = ([1, 10, 40][rng.below(3)], 1.0 + 2.0 * rng.float())
+    ticket = Ticket { ..batch_of([], []).ticket, tolerance: F64(scale) / 10.0 }
+    var taught = List<Lesson>(), is_visible = false
+    for _ in 0..rng.between(1, 4) {
+      net = rng.between(1, scale * [1, 10, 100][rng.below(3)])
+      white: List<Addition> = if rng.chance(0.3) { [add(1, "white", 500)] } else { [] }
+      shots = white + [add(1, "black", net + 500 * white.size)]
+      noise = (2.0 * rng.float() - 1.0) * ticket.tolerance / 10.0
+      taught.push(lesson(shots, lab(noise - truth * F64(net) / 100.0, 0.0, 0.0)))
+      if net > 5 * scale { is_visible = true }
+    }
+
+    found = find(ticket, taught, palette())
+    if found is some(strength) { expect (strength - truth).abs() < 0.2 }
+
+    // A paint that's clearly strong is still found out, by any lesson above half the tolerance.
+    if truth > 1.3 { expect (found is not none) == is_visible }
+  }
 }
