@@ -123,7 +123,8 @@
   within a billionth of 1.1 counts as 1.1. A mix within a billionth of the limit isn't wasteful.
 - No amount is advised that's too large for the dispenser's log, which is about 9 billion tonnes.
 - A batch's strength is used unrounded, and has no upper limit. Its own lessons count toward the effects
-  too. If the colorants cancel out in each of its lessons, it has no strength.
+  too, however small. A lesson's size is the change that all its colorants together are predicted to
+  make, at their usual strength.
 - A strong batch's prediction counts as made by known effects alone: only colorants with known effects
   are used, each multiplied by the batch's strength.
 

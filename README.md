@@ -84,12 +84,13 @@ that isn't unloaded, and has no later load in its mixer. It gives the first step
   more than ten times the batch's ΔE. A mix that isn't wasteful is preferred, then a prediction within
   half the tolerance, then fewer colorants, then fewer grams, and then earlier names.
 - A batch's **strength** is the factor on all effects that best fits its own lessons whose colorants
-  are all known. From 1.1 up, the mix and its prediction allow for it, and the line ends as in
-  `(strength 1.99)`.
+  are all known, and are predicted to move the color by more than half the tolerance. From 1.1 up, the
+  mix and its prediction allow for it, and the line ends as in `(strength 1.99)`.
 
 ### Holding back part of a first correction
 A batch's strength isn't known until it has a lesson: two trusted samples with an addition between
-them. Until then, `--share PERCENT` advises just that share of its mix.
+them. Until then, `--share PERCENT` advises just that share of its mix. Any lesson ends that, even one
+that's too small to give a strength.
 
     tmp/shade --next --share 80 example/morning/mixer.csv example/morning/dispenser.csv example/morning/lab.csv
 
@@ -111,7 +112,7 @@ them. Until then, `--share PERCENT` advises just that share of its mix.
   marked as an overshoot.
 - With times in whole minutes, a shot made just before a draw can fall in the next round.
 - A mixer that's stopped before a last shot is stirred in loses the wait until unloading.
-- Advice can overshoot in a strong paint until the batch has a lesson. `--share` lessens that, but not
+- Advice can overshoot in a strong paint until the batch has a strength. `--share` lessens that, but not
   for the largest corrections: 80% of a mix won't pass if the batch is over about five tolerances off.
 - A wasteful mix is still advised if nothing else passes, and its line doesn't say so.
 - A typo in a repeat goes unnoticed if it's smaller than the tolerance.
@@ -194,6 +195,7 @@ the command's files and exit codes.
 - Mixes are compared with a slow model that tries every set in exact arithmetic, also on colorants that
   nearly cancel. The simulated plant follows the printed advice, with and without `--share`, and has to
   get well-stirred samples and paint that really passes.
+- Strengths are compared with the true ones, on drawn lessons of all sizes with noisy readings.
 - Drawn timetables with many ties are refused just when two batches are in one mixer at once.
 - A script runs 50,000 batches, which take about a second and 170 MB, and runs them again with a typo
   and in a single mixer. Another runs one batch of 200,000 rounds.

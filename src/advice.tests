@@ -78,6 +78,12 @@ test "any lesson ends the holding back, even an earlier one whose colorants canc
     == :add(black(Shot { colorant: "black", grams: 300 }), none)
 }
 
+test "a lesson that's too small for a strength still ends the holding back" {
+  samples = [draw(10, light(53.05)), draw(30, light(53.0))]
+  expect step(batch_of([add(15, "black", 1)], samples), share: 80)
+    == :add(black(Shot { colorant: "black", grams: 300 }), none)
+}
+
 test "a shot at the very moment of a trusted draw makes a lesson, and an earlier one doesn't" {
   samples = [draw(20, light(53.0)), draw(40, light(53.0))]
   for (at, share) in [(5, 80), (20, 100)] {

@@ -7,18 +7,16 @@ import ./overshoots { pushes_of, total_change }
 // A lower strength is ignored, since too little colorant is cheaper than too much.
 const least_strength = 1.1
 
-// If the colorants cancel out to this share of their sizes, what's left is rounding error.
-const least_net_change = 1.0e-9
-
 // Returns the one factor on all effects that best fits a batch's own lessons, if it's high enough
 // to be used.
 pub fn find(ticket: Ticket, taught: [Lesson], learned: Effects) -> F64? {
   var agreement = 0.0, squares = 0.0
   for lesson in taught {
     if lesson.additions.any(addition => learned.of(addition.colorant) is none) { continue }
-    pushes = pushes_of(ticket, lesson.additions, learned)
-    expected = total_change(pushes)
-    if expected.length() <= least_net_change * pushes.sum(push => push.change.length()) { continue }
+    expected = total_change(pushes_of(ticket, lesson.additions, learned))
+
+    // What so small a change seems to say about the strength is mostly the readings' noise.
+    if ticket.half_allows(expected) { continue }
     agreement += expected.dot(lesson.change)
     squares += expected.dot(expected)
   }

@@ -44,6 +44,12 @@ test "a lesson is left out if a colorant is unknown, or nothing was expected of 
   expect strength_of([left_out, darkened(100, 2.0)]) == "2.000"
 }
 
+test "a lesson has to be expected to move the color by more than half the tolerance" {
+  expect strength_of([darkened(50, 1.0)]) == "none"
+  expect strength_of([darkened(51, 1.02)]) == "2.000"
+  expect strength_of([darkened(50, 9.0), darkened(100, 2.0)]) == "2.000"
+}
+
 // The shots run from far too small to see up to ten times the tolerance, and some nearly cancel.
 test "readings that are a tenth of the tolerance off never put the strength out by a fifth" (
   seed: u64,
