@@ -418,3 +418,82 @@ test "a tiny shot gives no strength" with scenarios {
     ]
   })
 }
+
+// Gives the marks in batch B's story, and its row of the summary.
+fn marks_of(rows: List<Str>) -> List<Text> {
+  (_, some(story)) = run_with_batches("", [rows]).cut_text("Batch B") else panic("B has a story")
+  story.lines()
+    .map(line => line.words().list().join(" "))
+    .filter(line => ["Round ", "OVER", "UNDO", "AVOID", "B "].any(word => line.starts_with(word)))
+}
+
+test "black doesn't undo an overshoot of black, after white that went too far" with scenarios {
+  with_example(() => {
+    marks = marks_of([
+      "14:20 72,0.95,0",
+      "15:00 black,250",
+      "15:20 68.02,0.9,-0.14",
+      "16:00 white,1520",
+      "16:20 70.45,0.95,-0.04",
+      "17:00 black,28",
+      "17:20 70,0.94,-0.06",
+    ])
+
+    expect marks == [
+      "Round 1",
+      "Round 2",
+      "OVERSHOOT: about 124 g of the 250 g of black was too much",
+      "Round 3",
+      "UNDO: the 1520 g of white only worked against round 2's overshoot",
+      "AVOIDABLE: 1.00 h lost mending an overshoot",
+      "Round 4",
+      "AVOIDABLE: 1.00 h lost mending an overshoot",
+      "B 1798 g 4 0 1 1 2 2.00",
+    ]
+  })
+}
+
+const black_overshoot: List<Str> = ["14:20 72,0,0", "15:00 black,250", "15:20 68.02,-0.05,-0.14"]
+
+test "black doesn't undo an overshoot of black, after unknown colorants" with scenarios {
+  with_example(() => {
+    marks = marks_of(
+      black_overshoot + [
+        "16:00 chalk,1250",
+        "16:00 zinc,1250",
+        "16:20 72,0,0",
+        "17:00 black,125",
+        "17:20 70.01,-0.02,-0.07",
+      ]
+    )
+
+    expect marks == [
+      "Round 1",
+      "Round 2",
+      "OVERSHOOT: about 124 g of the 250 g of black was too much",
+      "Round 3",
+      "AVOIDABLE: 1.00 h lost mending an overshoot",
+      "Round 4",
+      "AVOIDABLE: 1.00 h lost mending an overshoot",
+      "B 2875 g 4 0 1 0 2 2.00",
+    ]
+  })
+}
+
+test "yellow doesn't undo an overshoot of black, as it darkens too" with scenarios {
+  with_example(() => {
+    marks = marks_of(
+      black_overshoot + [
+        "16:00 white,1240",
+        "16:00 navy,300",
+        "16:00 cyan,300",
+        "16:20 70,0,-3",
+        "17:00 yellow,370",
+        "17:20 69.66,0.25,0.01",
+      ]
+    )
+
+    expect marks.last_items(3)
+      == ["Round 4", "AVOIDABLE: 1.00 h lost mending an overshoot", "B 2460 g 4 0 1 1 2 2.00"]
+  })
+}
