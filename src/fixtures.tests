@@ -37,9 +37,17 @@ pub fn batch_of(additions: [Addition], samples: [Sample]) -> Batch {
   }
 }
 
+pub fn knowing(known: [(Text, Color)]) -> Effects {
+  colorants = Map.of(known, ((name, value)) => {
+    (name, Effect { knowledge: :known(Estimate { value, error: none }), lessons: 1 })
+  })
+
+  Effects { colorants, scatter: none }
+}
+
 // In the 100 kg of `batch_of`, 100 g of one of these colorants changes the color by this much.
 pub fn palette() -> Effects {
-  known: List<(Text, Color)> = [
+  knowing([
     ("black", lab(-1.0, 0.0, 0.0)),
     ("white", lab(1.0, 0.0, 0.0)),
     ("red", lab(0.0, 1.0, 0.0)),
@@ -47,11 +55,5 @@ pub fn palette() -> Effects {
     ("yellow", lab(0.0, 0.0, 1.0)),
     ("cobalt", lab(0.0, 0.0, -1.0)),
     ("navy", lab(-0.8, 0.0, -0.6)),
-  ]
-
-  colorants = Map.of(known, ((name, value)) => {
-    (name, Effect { knowledge: :known(Estimate { value, error: none }), lessons: 1 })
-  })
-
-  Effects { colorants, scatter: none }
+  ])
 }

@@ -1,15 +1,6 @@
 import random
 import ./effects { Effect }
-import ./fit { Estimate }
-import ./fixtures { batch_of, lab, palette }
-
-fn knowing(known: [(Text, Color)]) -> Effects {
-  colorants = Map.of(known, ((name, value)) => {
-    (name, Effect { knowledge: :known(Estimate { value, error: none }), lessons: 1 })
-  })
-
-  Effects { colorants, scatter: none }
-}
+import ./fixtures { batch_of, knowing, lab, palette }
 
 fn shots_text(mix: Mix?) -> Text {
   mix.map(found => found.shots.map(shot => "{shot.grams} {shot.colorant}").join(" + ")) else "none"

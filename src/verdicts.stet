@@ -30,6 +30,11 @@ spec fn has_overshot(verdicts: [Verdict], round: Int) -> Bool {
   0 <= round < verdicts.size and not verdicts[round].overshoots.is_empty()
 }
 
+spec fn opposes_its_overshoot(undo: Undo, verdicts: [Verdict]) -> Bool {
+  verdicts.get(undo.overshoot_round) is some(named)
+    and named.overshoots.any(each => each.push.change.dot(undo.push.change) < 0.0)
+}
+
 pub fn judge(ticket: Ticket, history: [Round], learned: Effects) -> List<Verdict> {
   // Each round has a verdict, and one with a trusted reading is judged by that reading.
   claim result.size == history.size
@@ -44,6 +49,13 @@ pub fn judge(ticket: Ticket, history: [Round], learned: Effects) -> List<Verdict
       (any k in 0..i { has_overshot(result, k) }) and every undo in repair.undoing {
         undo.overshoot_round < i and has_overshot(result, undo.overshoot_round)
       }
+    }
+  }
+
+  // An undo is more than a right angle from a colorant that was too much in the round that it names.
+  claim every verdict in result {
+    if verdict.repair is some(repair) {
+      every undo in repair.undoing { opposes_its_overshoot(undo, result) }
     }
   }
 
