@@ -25,6 +25,7 @@
 14. No advised amount is ever 0 g, or more than it would be without `--share`.
 15. Nobody is told to add or unload on a repeat sample that's farther than the tolerance from the trusted
     one before it.
+16. An undo always works against a colorant that its named round overshot with.
 
 ## Other rules
 ### Logs
@@ -98,8 +99,11 @@
   an undo in its own round isn't marked.
 - A batch would have had a use for a colorant if it would still have been out of tolerance, and the
   colorant would have helped.
-- A round only mends an overshoot if all its colorants are undos, or if the batch would have passed by
-  then without the excess.
+- A colorant that takes back mending that went too far isn't an undo, unless it points against a colorant
+  that was too much in the round that it would name. An angle within a billionth of a right one isn't
+  against.
+- A round only mends an overshoot if each of its colorants is an undo or takes back such mending, or if the
+  batch would have passed by then without the excess.
 - An undo is put down to the colorant whose remaining excess it works against most, and names the
   latest round that overshot with that colorant.
 - An avoidable round loses all its time, less any stirring that the last needed round still lacked.

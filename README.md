@@ -45,7 +45,8 @@ CIELAB's. ΔE is the straight distance from the target, and a batch passes when 
   them. The **effects** are the least-squares fit to all lessons, and `±` is the standard error.
 - An **overshoot** is colorant that took the color past the target and left it out of tolerance.
 - An **undo** is a colorant that worked against an overshoot, and that the batch would have had no use
-  for otherwise.
+  for otherwise. Its effect points against (more than a right angle from) that of a colorant that's
+  marked as too much in the round that it names.
 - A round is **avoidable** if it only mended an overshoot, only repeated a premature sample, or tinted
   paint that was already within tolerance.
 - A **CHECK** names a trusted reading that fits the lessons very badly, and the color that would fit
@@ -149,8 +150,9 @@ The rules, each with anything else that its proof leaves out:
   time since its last, or until the unloading if that's sooner. With no unloading, it ends at its last
   addition.
 - **Undos.** An undo always points to an earlier round of its batch that is marked as an overshoot.
-  That it really worked against that overshoot isn't proved, and can be wrong after a round that's "not
-  judged" (see [REVIEWS.md](REVIEWS.md)). Which rounds count as overshoots or undos is only tested.
+  It's checked on every call that the change it's expected to make is more than a right angle from that
+  of a colorant marked there. Working out those changes from the effects, and which rounds count as
+  overshoots or undos, are only tested.
 - **Hours.** A batch's rounds don't overlap, and none loses more time than it took. A batch loses no
   more than its time in the mixer, which runs to its latest addition or sample if it isn't unloaded.
   The report's total counts each round's loss once, and the causes' totals add up to it. Which rounds
@@ -184,6 +186,7 @@ the command's files and exit codes.
   of another colorant's work, it only checks the marks up to the overshoot (see Limits).
 - Batches with several overshoots in the paint at once, from 1 to 30 times the tolerance, check each
   mark in the story and the round that each undo names.
+- Clumsily tinted batches, some with an unknown colorant, check each undo's direction.
 - Which effects the fit leaves unknown is compared with exact arithmetic, on all small sets of three
   lessons and three colorants. On drawn recipes, a colorant with a lesson of its own is always told
   apart, and a pair in a fixed ratio never is.

@@ -29,4 +29,18 @@ pub fn Color.cross(self, other: Color) -> Color {
 
 pub fn Color.length(self) -> F64 { @dot(self).sqrt() }
 
+// Says whether two changes are more than a right angle apart. The margin keeps rounding from
+// deciding an angle that's really a right one.
+pub fn Color.opposes(self, other: Color) -> Bool {
+  claim if result { @dot(other) < 0.0 }
+
+  @dot(other) < -1.0e-9 * @length() * other.length()
+}
+
 expect Color { l: 52.0, a: 3.0, b: -7.0 }.minus(Color { l: 50.0, a: 0.0, b: -1.0 }).length() == 7.0
+
+test "a right angle opposes nothing, whichever way floating point leans" {
+  black = Color { l: -8.0, a: 0.0, b: 0.0 }
+  expect not black.opposes(Color { l: each(-1.0e-15, 0.0, 1.0e-15), a: 5.0, b: 0.0 })
+  expect black.opposes(Color { l: 0.001, a: 5.0, b: 0.0 })
+}

@@ -58,7 +58,8 @@ fn Detour.is_only_undone_by(self, ticket: Ticket, push: Push) -> Bool {
   is_opposed and helps(ticket, push, @miss) and not is_wanted_anyway
 }
 
-// Each undo is put down to the excess that it works against most.
+// Each undo is put down to the excess that it works against most. If mending has gone too far, it
+// may work against none of them, so the caller has to check that.
 pub fn Detour.undos_among(self, ticket: Ticket, pushes: [Push]) -> List<Undo> {
   pushes.filter(push => @is_only_undone_by(ticket, push)).map(push => {
     opposed = @excesses.min_by(excess => excess.change.dot(push.change))

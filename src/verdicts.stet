@@ -52,7 +52,8 @@ pub fn judge(ticket: Ticket, history: [Round], learned: Effects) -> List<Verdict
     }
   }
 
-  // An undo is more than a right angle from a colorant that was too much in the round that it names.
+  // An undo is more than a right angle from a colorant that was too much in the round that it
+  // names.
   claim every verdict in result {
     if verdict.repair is some(repair) {
       every undo in repair.undoing { opposes_its_overshoot(undo, result) }
@@ -68,7 +69,12 @@ pub fn judge(ticket: Ticket, history: [Round], learned: Effects) -> List<Verdict
 
     round = history[i]
     pushes = pushes_of(ticket, round.additions, learned)
-    repair = if detour is some(open) { repair_in(ticket, round, pushes, open) } else { none }
+    repair = if detour is some(open) {
+      repair_in(ticket, round, pushes, open, verdicts)
+    } else {
+      none
+    }
+
     var found = List<Overshoot>()
     if miss is some(after) {
       if edit detour is some(open) {
@@ -89,11 +95,23 @@ pub fn judge(ticket: Ticket, history: [Round], learned: Effects) -> List<Verdict
   verdicts
 }
 
-fn repair_in(ticket: Ticket, round: Round, pushes: [Push], detour: Detour) -> Repair? {
+fn repair_in(
+  ticket: Ticket,
+  round: Round,
+  pushes: [Push],
+  detour: Detour,
+  earlier: [Verdict],
+) -> Repair? {
   if round.additions.is_empty() { return none }
-  undoing = detour.undos_among(ticket, pushes)
+  mending = detour.undos_among(ticket, pushes)
   is_whole_round =
-    detour.would_have_passed(ticket) or undoing.size == by_colorant(round.additions).size
+    detour.would_have_passed(ticket) or mending.size == by_colorant(round.additions).size
+
+  // Taking back mending that went too far is still time spent on the overshoot, but it's no undo.
+  undoing = mending.filter(undo => {
+    earlier[undo.overshoot_round].overshoots.any(each => each.push.change.opposes(undo.push.change))
+  })
+
   if undoing.is_empty() and not is_whole_round { return none }
   Repair { undoing, is_whole_round }
 }

@@ -131,6 +131,16 @@ test "an undo that goes too far is an overshoot of its own" {
     == ["black 50% over", "white undoes 0, repair, white 40% over", "black undoes 1, repair"]
 }
 
+test "taking back mending that went too far is no undo, though its round is still lost" {
+  shots = [add(1, "black", 600), add(21, "white", 360), add(41, "black", 60)]
+  samples = [
+    draw(20, lab(47.0, -4.0, 0.0)),
+    draw(40, lab(50.6, -4.0, 0.0)),
+    draw(60, lab(50.0, -4.0, 0.0)),
+  ]
+  expect marks(shots, samples) == ["black 50% over", "white undoes 0, repair", "repair"]
+}
+
 test "an addition that was needed anyway isn't an undo" {
   too_dark = draw(20, lab(47.0, -4.0, 0.0))
   expect marks(
