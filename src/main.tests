@@ -497,3 +497,36 @@ test "yellow doesn't undo an overshoot of black, as it darkens too" with scenari
       == ["Round 4", "AVOIDABLE: 1.00 h lost mending an overshoot", "B 2460 g 4 0 1 1 2 2.00"]
   })
 }
+
+test "a repeat sample doesn't erase a later undo, and only takes its own minute" with scenarios {
+  with_example(() => {
+    rows: List<Str> = [
+      "14:20 68,-2,-3",
+      "15:00 white,1850",
+      "15:00 yellow,210",
+      "15:20 70.76,-1.8,-1.18",
+      "16:00 blue,230",
+      "16:00 yellow,510",
+      "16:20 69.34,-2.13,1.11",
+      "17:00 white,570",
+      "17:20 70.25,-2.12,1.15",
+    ]
+
+    expect marks_of(rows + ["16:21 69.34,-2.13,1.11"]) == [
+      "Round 1",
+      "Round 2",
+      "OVERSHOOT: about 424 g of the 1850 g of white was too much",
+      "Round 3",
+      "OVERSHOOT: about 206 g of the 230 g of blue was too much",
+      "OVERSHOOT: about 317 g of the 510 g of yellow was too much",
+      "Round 4",
+      "Round 5",
+      "UNDO: the 570 g of white only worked against round 3's overshoot",
+      "AVOIDABLE: 0.98 h lost mending an overshoot",
+      "B 3370 g 5 0 2 1 1 0.98",
+    ]
+
+    // A real repeat seldom reads exactly the same.
+    expect marks_of(rows + ["16:21 69.36,-2.12,1.09"]).last() == "B 3370 g 5 0 2 1 1 0.98"
+  })
+}
