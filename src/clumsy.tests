@@ -57,3 +57,52 @@ test "an undo points against a colorant that was too much in the round that it n
     }
   }
 }
+
+// Rounds are named by the time of their shots, which more samples don't change.
+fn marks_in(batch: Batch) -> List<Text> {
+  history = rounds.split(batch)
+  var marks = List<Text>()
+  for i, verdict in judged(batch) {
+    for each in verdict.overshoots {
+      marks.push(
+        "{history[i].additions[0].at}: {each.share.to_fixed(3)} of {each.push.colorant} over"
+      )
+    }
+
+    repair = verdict.repair else continue
+    undos = repair.undoing.map(undo => {
+      (undo.push.colorant, history[undo.overshoot_round].additions[0].at)
+    })
+
+    marks.push("{history[i].additions[0].at}: {undos} undone, whole round {repair.is_whole_round}")
+  }
+
+  marks
+}
+
+// These are samples that say nothing new about the paint.
+type Extra = same_reading | nearly_same_reading | premature
+
+fn with_extra(sample: Sample, extra: Extra) -> List<Sample> {
+  later = Sample { ..sample, drawn: sample.drawn + 1m }
+  match extra {
+    :same_reading => [sample, later]
+    :nearly_same_reading => [sample, Sample { ..later, color: later.color.times(1.0 + 1.0e-14) }]
+    :premature => [
+      Sample { ..sample, drawn: sample.drawn - 29m, color: lab(9.0, 9.0, 9.0) },
+      sample,
+    ]
+  }
+}
+
+test "sampling the same paint twice changes no overshoot or undo" (seed: u64, extra: Extra) {
+  var rng = random.new(seed)
+  for _ in 0..100 {
+    batch = clumsy_batch(edit rng)
+    samples = batch.samples.flat_map(sample => {
+      if rng.chance(0.8) { with_extra(sample, extra) } else { [sample] }
+    })
+
+    expect marks_in(Batch { ..batch, samples }) == marks_in(batch)
+  }
+}
