@@ -26,6 +26,7 @@
 15. Nobody is told to add or unload on a repeat sample that's farther than the tolerance from the trusted
     one before it.
 16. An undo always works against a colorant that its named round overshot with.
+17. Repeating a trusted sample, with the same reading, changes no overshoot or undo.
 
 ## Other rules
 ### Logs
@@ -106,6 +107,8 @@
   batch would have passed by then without the excess.
 - An undo is put down to the colorant whose remaining excess it works against most, and names the
   latest round that overshot with that colorant.
+- A round with no additions mends nothing. It only ends the blame on an overshoot if its own reading makes
+  the difference, by passing or by showing that the miss is no longer the excess.
 - An avoidable round loses all its time, less any stirring that the last needed round still lacked.
 - A batch's first round is never avoidable, and nor is sampling again after a trusted sample.
 - Each round that says "not judged" or "not checked for overshoots" counts once as not fully judged.

@@ -47,6 +47,7 @@ CIELAB's. ΔE is the straight distance from the target, and a batch passes when 
 - An **undo** is a colorant that worked against an overshoot, and that the batch would have had no use
   for otherwise. Its effect points against (more than a right angle from) that of a colorant that's
   marked as too much in the round that it names.
+- Repeating a trusted sample, with the same reading, changes no overshoot or undo.
 - A round is **avoidable** if it only mended an overshoot, only repeated a premature sample, or tinted
   paint that was already within tolerance.
 - A **CHECK** names a trusted reading that fits the lessons very badly, and the color that would fit
@@ -186,7 +187,8 @@ the command's files and exit codes.
   of another colorant's work, it only checks the marks up to the overshoot (see Limits).
 - Batches with several overshoots in the paint at once, from 1 to 30 times the tolerance, check each
   mark in the story and the round that each undo names.
-- Clumsily tinted batches, some with an unknown colorant, check each undo's direction.
+- Clumsily tinted batches, some with an unknown colorant, check each undo's direction, and that repeat
+  and premature samples of the same paint change no overshoot or undo.
 - Which effects the fit leaves unknown is compared with exact arithmetic, on all small sets of three
   lessons and three colorants. On drawn recipes, a colorant with a lesson of its own is always told
   apart, and a pair in a fixed ratio never is.

@@ -68,14 +68,23 @@ pub fn Detour.undos_among(self, ticket: Ticket, pushes: [Push]) -> List<Undo> {
   })
 }
 
-// Follows both batches through a round that left the real one at `miss`, and returns the round's
-// own overshoots. What's left of the earlier excess isn't blamed on this round.
+// Follows both batches to a new reading of the same paint, or returns none if that ends the detour.
+// Nothing was mended, so it only ends if the reading itself makes the difference.
+pub fn Detour.reread(self, ticket: Ticket, miss: Color) -> Detour? {
+  claim if result is some(moved) { identical(moved.excesses, @excesses) }
+
+  moved = Detour { ..self, miss, miss_without: @miss_without.plus(miss.minus(@miss)) }
+  is_ended = ticket.allows(miss) or (moved.is_over(ticket) and not @is_over(ticket))
+  if is_ended { none } else { moved }
+}
+
+// Follows both batches through a round of tinting that left the real one at `miss`, and returns the
+// round's own overshoots. What's left of the earlier excess isn't blamed on this round.
 pub fn Detour.advance(
   edit self,
   ticket: Ticket,
   round: Int,
   pushes: [Push],
-  is_tinted: Bool,
   miss: Color,
 ) -> List<Overshoot> {
   // This round's overshoots are put down to it, and every other excess keeps its round.
@@ -89,7 +98,7 @@ pub fn Detour.advance(
 
   earlier_excess = @excess()
   undoing = pushes.filter(push => @is_only_undone_by(ticket, push))
-  is_skipped = is_tinted and @would_have_passed(ticket)
+  is_skipped = @would_have_passed(ticket)
   shared_change = if is_skipped {
     no_change
   } else {

@@ -77,8 +77,10 @@ pub fn judge(ticket: Ticket, history: [Round], learned: Effects) -> List<Verdict
 
     var found = List<Overshoot>()
     if miss is some(after) {
-      if edit detour is some(open) {
-        found = open.advance(ticket, i, pushes, not round.additions.is_empty(), after)
+      if round.additions.is_empty() {
+        detour = detour?.reread(ticket, after)
+      } else if edit detour is some(open) {
+        found = open.advance(ticket, i, pushes, after)
         if open.is_over(ticket) { detour = none }
       } else {
         found = overshoots.find(ticket, pushes, after)

@@ -221,6 +221,16 @@ test "once an overshoot is mended, later additions don't undo it" {
   expect marks(additions, samples) == ["black 50% over", "white undoes 0, repair", "", ""]
 }
 
+test "a repeat that passes, or shows that the miss isn't the excess, ends the blame" {
+  shots = [add(1, "black", 600), add(41, "white", 45)]
+  too_dark = draw(20, lab(47.0, -2.0, 0.0))
+  after_repeat = [lab(47.0, -2.0, 0.0), lab(49.55, 0.0, 0.0), lab(49.55, -1.0, 0.0)].map(color => {
+    marks(shots, [too_dark, draw(30, color)])[2]
+  })
+
+  expect after_repeat == ["white undoes 0, repair", "", ""]
+}
+
 test "an undo doesn't name an overshoot that's been mended already" {
   shots = [
     add(1, "black", 900),
