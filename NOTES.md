@@ -1,11 +1,7 @@
 # Notes
 
 ## Open questions about the spec
-- **May `--share` advise grams that aren't predicted to pass?** It doesn't, as rule 11 forbids it and the
-  ticket doesn't lift that rule. If the share would leave the batch out of tolerance, the batch gets the
-  whole mix, with no ending. So the largest first corrections aren't held back: with `--share 80`, those
-  of a batch that's more than about five tolerances off. Holding them back needs an exception to rule
-  11, or else a rule that raises the share until it passes.
+None.
 
 ## Rules that must always hold
 1. A reading belongs to the moment its sample was drawn, however late it was measured.
@@ -142,5 +138,7 @@
   even if its colorant's effect is unknown.
 - The mix is chosen first. The share is taken of each amount as it would be printed, and is rounded to
   0.1 g. The prediction is for those grams.
-- A line that's held back ends with its share, even if rounding leaves its amounts as they were. A share
-  of 100 holds nothing back.
+- If the share isn't predicted to pass, the least whole percent above it that is takes its place. Each
+  percent is tried as it's rounded, so a higher one needn't pass too. The mix itself isn't chosen again.
+- A line that's held back ends with the percent that was used, even if rounding leaves its amounts as they
+  were. A share of 100 holds nothing back.
