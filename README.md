@@ -101,8 +101,9 @@ that's too small to give a strength.
 
 - PERCENT is a whole number from 50 to 100, and 100 holds nothing back. The option needs `--next`.
 - The mix is chosen as usual. Each amount's share is rounded to 0.1 g, and the ΔE is for those grams.
-- **If the share isn't predicted to pass, the batch gets the whole mix,** and its line has no such
-  ending. A higher PERCENT may then still hold something back.
+- **If the share isn't predicted to pass, the batch gets the least whole percent above it that is,** as in
+  `add 315.9 g of black, for a predicted ΔE 0.98 (84% of the mix)`. If only 100 passes, it gets the whole
+  mix, and its line has no such ending.
 
 [NOTES.md](NOTES.md) has the finer rules.
 
@@ -114,8 +115,8 @@ that's too small to give a strength.
   marked as an overshoot.
 - With times in whole minutes, a shot made just before a draw can fall in the next round.
 - A mixer that's stopped before a last shot is stirred in loses the wait until unloading.
-- Advice can overshoot in a strong paint until the batch has a strength. `--share` lessens that, but not
-  for the largest corrections: 80% of a mix won't pass if the batch is over about five tolerances off.
+- Advice can overshoot in a strong paint until the batch has a strength. `--share` lessens that, but can only
+  hold back about one tolerance's worth, which is little of a large correction.
 - A wasteful mix is still advised if nothing else passes, and its line doesn't say so.
 - A typo in a repeat goes unnoticed if it's smaller than the tolerance.
 - A sample that's still in the lab is unknown to the advice, which may ask for another.
@@ -171,9 +172,10 @@ The rules, each with anything else that its proof leaves out:
   are predicted to pass, by the effects times the strength. That doesn't prove that the paint will pass.
   Finding the amounts, choosing among mixes, missing none, and the strength itself are only tested.
 - **Holding back.** The rules for advice and mixes hold with `--share` too. It changes no batch's step
-  and no colorant, and no amount is 0 g or more than without it. With a share below 100, a batch that has
-  no lesson gets that share of each amount, to the nearest 0.1 g with halfway rounded up, if those grams
-  are predicted to pass. That's checked on every call. In every other case the mix stays whole.
+  and no colorant, and no amount is 0 g or more than without it. A batch that has no lesson gets the
+  least whole percent, from the share up, whose grams are predicted to pass, with each amount rounded to
+  the nearest 0.1 g and halfway rounded up. That they pass is checked on every call. If no percent below
+  100 does, or the batch has a lesson, the mix stays whole.
 
 **Checked at run time:** every row is well formed and falls within its batch's time in the mixer. A
 batch's additions and samples are in order of time, and its mixer's runs don't overlap.

@@ -173,19 +173,15 @@ spec fn follows_share(
 ) -> Bool {
   :add(plain_mix, strength) = plain else return identical(step, plain)
   color = settled_color(batch) else return false
-  shots = mixes.shots_at(share, plain_mix)
-  is_held_back = share < 100
-    and not lessons.has_lesson(batch)
-    and mixes.should_pass(shots, batch.ticket, batch.ticket.miss(color), learned, strength else 1.0)
+  if lessons.has_lesson(batch) { return plain_mix.share == 100 and identical(step, plain) }
+  (ticket, miss) = (batch.ticket, batch.ticket.miss(color))
   plain_mix.share == 100
-    and if is_held_back {
-      step is :add(mix, _) and mix.shots == shots and mix.share == share
-    } else {
-      identical(step, plain)
-    }
+    and step is :add(mix, _)
+    and mixes.is_least_that_passes(mix, plain_mix, share, ticket, miss, learned, strength else 1.0)
 }
 
-// A batch is held back just when it has no lesson and the share should pass.
+// A batch with no lesson gets the least percentage, from the share up, that should pass. Any other
+// gets its whole mix.
 pub proof fn only_first_corrections_are_held_back(batches: [Batch], share: Share) {
   claim if give(batches, share) returns given and give(batches, mixes.whole) returns plain {
     given.steps.size == plain.steps.size and every i, (position, step) in given.steps {
@@ -234,8 +230,6 @@ fn step_from(
   strength = strengths.find(ticket, taught, learned)
   mix = mixes.best(ticket, miss, learned, strength else 1.0) else return :out_of_reach
   has_lesson = taught.any(lesson => not lesson.additions.is_empty())
-  if has_lesson or share == mixes.whole { return :add(mix, strength) }
-
-  // Advised grams always have to be predicted to pass, so if the share isn't, the whole mix stands.
-  :add(mix.held_back(share, ticket, miss, learned, strength else 1.0) else mix, strength)
+  if has_lesson { return :add(mix, strength) }
+  :add(mix.held_back(share, ticket, miss, learned, strength else 1.0), strength)
 }

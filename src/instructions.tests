@@ -312,13 +312,14 @@ test "a share changes no other step, and nor a strong batch's mix" {
   ]
 }
 
-test "a batch gets the whole mix if its share isn't predicted to pass" {
+test "a batch gets more than its share if that isn't predicted to pass" {
   var rows = Rows {}
   rows.teach("black", "52,0,0")
-  rows.sample_each([(100, "55,0,0"), (100, "55.2,0,0"), (100, "52,0,0.95")])
+  rows.sample_each([(100, "55,0,0"), (100, "55.2,0,0"), (100, "52,0,0.95"), (100, "52,0,1")])
   expect rows.lines(share: 80) == [
     "A in M1: add 50 g of black, for a predicted ΔE 1.00 (80% of the mix)",
-    "B in M2: add 65 g of black, for a predicted ΔE 0.00",
-    "C in M3: add 25 g of black, for a predicted ΔE 0.95",
+    "B in M2: add 52.7 g of black, for a predicted ΔE 0.98 (81% of the mix)",
+    "C in M3: add 21.3 g of black, for a predicted ΔE 1.00 (85% of the mix)",
+    "D in M4: add 25 g of black, for a predicted ΔE 1.00",
   ]
 }

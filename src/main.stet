@@ -15,7 +15,7 @@ data Options {
   dispenser: cli.File,  // time,batch,colorant,grams
   lab: cli.File,  // drawn,measured,batch,l,a,b
   next: Bool,  // say what to do next with each batch in a mixer, in place of the report
-  share: Share?,  // with --next, advise 50% to 100% of a first correction, if that should pass
+  share: Share?,  // with --next, advise 50% to 100% of a first correction, or enough more to pass
 }
 
 Options is cli.Cli {

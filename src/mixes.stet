@@ -102,11 +102,11 @@ pub fn best(ticket: Ticket, miss: Color, learned: Effects, strength: F64) -> Mix
   chosen?.mix
 }
 
-pub spec fn shots_at(share: Share, mix: Mix) -> List<Shot> {
+spec fn shots_at(share: Share, mix: Mix) -> List<Shot> {
   mix.shots.map(shot => Shot { ..shot, grams: share_of(shot.grams, share) })
 }
 
-pub spec fn should_pass(
+spec fn should_pass(
   shots: [Shot],
   ticket: Ticket,
   miss: Color,
@@ -116,9 +116,53 @@ pub spec fn should_pass(
   predicted(miss, shots, ticket, learned, strength) is some(left) and ticket.allows(left)
 }
 
-// Returns this share of a usable mix, or none if so little isn't predicted to pass. `miss` is the
-// last sample's.
+// `mix` is the least percentage of `full`, from `share` up, that should pass. It's `full` itself if
+// none below 100 should.
+pub spec fn is_least_that_passes(
+  mix: Mix,
+  full: Mix,
+  share: Share,
+  ticket: Ticket,
+  miss: Color,
+  learned: Effects,
+  strength: F64,
+) -> Bool {
+  share <= mix.share
+    and is_usable(mix, ticket, miss, learned, strength)
+    and (if mix.share == 100 {
+      identical(mix, full)
+    } else {
+      mix.shots == shots_at(mix.share, full)
+    })
+    and every less: Share {
+      if share <= less < mix.share {
+        not should_pass(shots_at(less, full), ticket, miss, learned, strength)
+      }
+    }
+}
+
+// Returns as little of a usable mix as is predicted to pass, but no less than `share`. `miss` is
+// the last sample's.
 pub fn Mix.held_back(
+  self,
+  share: Share,
+  ticket: Ticket,
+  miss: Color,
+  learned: Effects,
+  strength: F64,
+) -> Mix {
+  proved require is_usable(self, ticket, miss, learned, strength) and @share == whole
+  claim is_least_that_passes(result, self, share, ticket, miss, learned, strength)
+
+  for percent in share..whole {
+    if @at_share(Share(percent), ticket, miss, learned, strength) is some(mix) { return mix }
+  }
+
+  self
+}
+
+// Returns just this share of a usable mix, or none if so little isn't predicted to pass.
+fn Mix.at_share(
   self,
   share: Share,
   ticket: Ticket,

@@ -96,7 +96,7 @@ test "stronger paint takes less, and a colorant with an unknown effect is never 
   expect mix_for(lab(-3.0, 0.0, 0.0), learned) == "none"
 }
 
-fn held_back_for(miss: Color, share: Share, learned: Effects = palette()) -> Mix? {
+fn held_back_for(miss: Color, share: Share, learned: Effects = palette()) -> Mix {
   ticket = batch_of([], []).ticket
   mix = best(ticket, miss, learned, 1.0) else panic("the miss is in reach")
   mix.held_back(share, ticket, miss, learned, 1.0)
@@ -120,11 +120,19 @@ test "a share is rounded to the nearest 0.1 g, and halfway goes up" {
 
 test "a share has to be predicted to pass, as it's rounded" {
   expect shots_text(held_back_for(lab(5.0, 0.0, 0.0), 80)) == "400.000 black"
-  expect held_back_for(lab(5.0, 0.0, 0.0), 79) is none
+  expect held_back_for(lab(5.0, 0.0, 0.0), each(50, 79)) == held_back_for(lab(5.0, 0.0, 0.0), 80)
 
   // Exactly 80% would fail for both, but 400.08 g is rounded up by enough to pass.
   expect shots_text(held_back_for(lab(5.001, 0.0, 0.0), 80)) == "400.100 black"
-  expect held_back_for(lab(5.004, 0.0, 0.0), 80) is none
+  expect shots_text(held_back_for(lab(5.004, 0.0, 0.0), 80)) == "405.300 black"
+}
+
+test "a share goes up as far as 99, and then the mix stays whole" {
+  expect held_back_for(lab(100.0, 0.0, 0.0), 50).share == 99
+
+  black = knowing([("black", lab(-2.0, 0.0, 0.0))])
+  expect held_back_for(lab(101.0, 0.0, 0.0), 50, black)
+    == Mix { shots: [Shot { colorant: "black", grams: 5050 }], miss: lab(0.0, 0.0, 0.0) }
 }
 
 // A slow model in whole numbers, so nothing is lost to rounding. It shares no code with `best`.
@@ -185,8 +193,8 @@ fn amounts_text(set: [Int], amounts: [Int]) -> Text {
   List.filled_by(set.size, at => "{amounts[at] / 10}.{amounts[at] % 10}00 c{set[at]}").join(" + ")
 }
 
-// Gives the best mix's amounts at this percentage, if they pass.
-fn Model.best(self, percent: Int = 100) -> Text {
+// Gives the best mix's amounts, at the least percentage from `share` up at which they pass.
+fn Model.best(self, share: Int = 100) -> Text {
   var usable = List<((Bool, Bool, Int, Int, List<Int>), List<Int>)>()
   for bits in 1..1 << @effects.size {
     set = List.filled_by(@effects.size, i => i).filter(i => ((bits >> i) & 1) == 1)
@@ -200,8 +208,17 @@ fn Model.best(self, percent: Int = 100) -> Text {
   }
 
   ((_, _, _, _, set), amounts) = usable.min_by(each => copy each.0) else return "none"
-  given = amounts.map(each => each * percent / 100 + if each * percent % 100 >= 50 { 1 } else { 0 })
-  if @square(set, given) <= @limit() { amounts_text(set, given) } else { "none" }
+  for percent in share..=100 {
+    given =
+      amounts.map(each => each * percent / 100 + if each * percent % 100 >= 50 { 1 } else { 0 })
+    if @square(set, given) <= @limit() { return "{amounts_text(set, given)} at {percent}" }
+  }
+
+  panic("all of a usable mix passes")
+}
+
+fn share_text(mix: Mix?) -> Text {
+  mix.map(found => "{shots_text(found)} at {found.share}") else "none"
 }
 
 fn color_of(numbers: [Int]) -> Color { lab(F64(numbers[0]), F64(numbers[1]), F64(numbers[2])) }
@@ -220,8 +237,8 @@ fn Model.compare(self, strength: F64, share: Share) {
 
   miss = color_of(@miss).times(0.1)
   mix = best(ticket, miss, learned, strength)
-  expect shots_text(mix) == @best()
-  expect shots_text(mix?.held_back(share, ticket, miss, learned, strength)) == @best(share)
+  expect share_text(mix) == @best()
+  expect share_text(mix?.held_back(share, ticket, miss, learned, strength)) == @best(share)
 }
 
 // Small whole effects often tie, or lie in one plane.

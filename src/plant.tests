@@ -272,7 +272,12 @@ fn Plant.carry_out(edit self, edit standing: Standing, step: Str, share: Share) 
   } else if standing.distance() <= 1.0 {
     expect step == "unload, as it passed at ΔE {standing.distance().to_fixed(2)}"
   } else if step != "no advice, as no known mix reaches the target" {
-    advised = if share < 100 { step.trim_suffix(" ({share}% of the mix)") } else { step }
+    (advised, ending) = step.cut_text(" (")
+    if ending is some(text) {
+      expect text.strip_suffix("% of the mix)")?.to_int() is some(percent)
+        and share <= percent < 100
+    }
+
     (shots, predicted) = advised.trim_prefix("add ").cut_text(", for a predicted ΔE ")
     for shot in shots.split_text(" + ") { @dispense_advised(edit standing, shot) }
     expect standing.distance() <= 1.0 and predicted == standing.distance().to_fixed(2)

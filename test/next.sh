@@ -32,10 +32,12 @@ timeout 40 "$PROGRAM" --next mixer.csv dispenser.csv lab.csv > next
 timeout 40 "$PROGRAM" --next --share 90 mixer.csv dispenser.csv lab.csv > share
 cmp next share
 
-# Without their first samples, the waiting batches have none. 90% of the mix passes, but 80% doesn't.
+# Without their first samples, the waiting batches have none. 90% of the mix passes, and the least
+# that does is 87%.
 grep -v 'T06:40:00Z,B499[0-9][0-9],' lab.csv > no_lessons.csv
 timeout 40 "$PROGRAM" --next --share 90 mixer.csv dispenser.csv no_lessons.csv > share
 [ "$(grep -c ': no advice, as no known mix reaches the target$' share)" = 50 ]
 [ "$(grep -c ': add 1800 g of c00, for a predicted ΔE 0.72 (90% of the mix)$' share)" = 50 ]
 timeout 40 "$PROGRAM" --next --share 80 mixer.csv dispenser.csv no_lessons.csv > share
-cmp next share
+[ "$(grep -c ': no advice, as no known mix reaches the target$' share)" = 50 ]
+[ "$(grep -c ': add 1740 g of c00, for a predicted ΔE 0.94 (87% of the mix)$' share)" = 50 ]
