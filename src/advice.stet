@@ -111,8 +111,6 @@ pub proof fn sampling_again_is_never_premature(batches: [Batch], share: Share, d
         and drawn >= last.drawn {
       is_stirred_in(batch, drawn)
     }
-  } by {
-    if batch.samples.last() is some(last) { rounds.stays_stirred_in(batch, last.drawn, drawn) }
   }
 }
 

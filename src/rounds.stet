@@ -65,15 +65,6 @@ pub spec fn is_stirred_in(batch: Batch, drawn: Moment) -> Bool {
   ticks_running(batch.runs, since, drawn) >= batch.ticket.required_stirring.micros()
 }
 
-// Until more is added, waiting longer never makes a sample premature.
-pub proof fn stays_stirred_in(batch: Batch, drawn: Moment, later: Moment) {
-  claim if drawn <= later
-      and batch.additions.all(addition => addition.at < drawn)
-      and is_stirred_in(batch, drawn) {
-    is_stirred_in(batch, later)
-  }
-}
-
 pub fn split(batch: Batch) -> List<Round> {
   // Each addition is in exactly one round.
   claim result.flat_map(round => round.additions) == batch.additions
