@@ -1,7 +1,11 @@
 # Notes
 
 ## Open questions about the spec
-None.
+- **Should a reading with a CHECK still set a batch's strength once a repeat agrees?** It does, as a strong
+  paint needs that. But a repeat only confirms the last reading. If 77 was typed for an earlier 74, a
+  batch at 72.01 is told `50.3 g of black … (strength 2.29)` under its CHECK lines, and needs 125.8 g.
+- **Is taking back too much mending lost time, even if the batch was still off in another way?** It is, as
+  the owner calls that hour right in a batch that would have passed. Such a round is AVOIDABLE with no UNDO.
 
 ## Rules that must always hold
 1. A reading belongs to the moment its sample was drawn, however late it was measured.
@@ -116,18 +120,19 @@ None.
 - The time to sample from, and the stirring that's lacking, are rounded up to whole minutes.
 - With `stir_minutes` of 0, a sample doesn't wait for the minute after a shot. A shot at 10:25:00 gives
   `sample from 10:25`, and a sample logged at 10:25:00 doesn't contain it, so the advice is then to
-  sample again.
+  sample from 10:25 once more.
 - Only a batch's last two samples are compared, and a gap within a billionth of the tolerance counts as
   within it. A repeat that agrees lifts the hold of every CHECK in its batch, until more is added.
 - An amount that's halfway between two tenths of a gram is rounded up.
 - A set of colorants has no single best amounts if, to about a billionth, two of their effects lie on
   one line or three in one plane.
 - A prediction within a billionth of the tolerance, or of half of it, counts as within it. A strength
-  within a billionth of 1.1 counts as 1.1. A mix within a billionth of the limit isn't wasteful.
+  within a billionth of 1.1 counts as 1.1. A mix within a billionth of ten times the batch's ΔE isn't
+  wasteful, and a lesson within a billionth of half the tolerance gives no strength.
 - No amount is advised that's too large for the dispenser's log, which is about 9 billion tonnes.
 - A batch's strength is used unrounded, and has no upper limit. Its own lessons count toward the effects
-  too, however small. A lesson's size is the change that all its colorants together are predicted to
-  make, at their usual strength.
+  too, however small. Whether one is large enough for the strength goes by the net change that its
+  colorants are predicted to make, at their usual strength.
 - A strong batch's prediction counts as made by known effects alone: only colorants with known effects
   are used, each multiplied by the batch's strength.
 

@@ -115,10 +115,11 @@ that's too small to give a strength.
   marked as an overshoot.
 - With times in whole minutes, a shot made just before a draw can fall in the next round.
 - A mixer that's stopped before a last shot is stirred in loses the wait until unloading.
-- Advice can overshoot in a strong paint until the batch has a strength. `--share` lessens that, but can only
-  hold back about one tolerance's worth, which is little of a large correction.
+- Advice can overshoot in a strong paint until the batch has a strength. `--share` lessens that, but
+  can only hold back about one tolerance's worth, which is little of a large correction.
 - A wasteful mix is still advised if nothing else passes, and its line doesn't say so.
 - A typo in a repeat goes unnoticed if it's smaller than the tolerance.
+- A repeat only confirms the last reading. A typo in an earlier one can still give a wrong strength.
 - A sample that's still in the lab is unknown to the advice, which may ask for another.
 
 ## How sure it is
