@@ -1,13 +1,13 @@
 // Runs a made-up paint plant a minute at a time, and checks what the program makes of its logs
-// against what really happened. The plant calls none of the program's code.
+// against what really happened. The plant only writes rows, and uses none of the program's
+// reasoning to work out the truth.
 import random
 import time
+import ./batches { Grams, Kilograms }
 import ./checks
 import ./effects
-import ./instructions
-import ./logs
+import ./log_book { LogBook }
 import ./mixes { Share }
-import ./report
 import ./review { Review }
 
 const names: [Str; 8] = ["black", "white", "red", "yellow", "blue", "green", "lime", "violet"]
@@ -45,9 +45,7 @@ pub data Standing {
 pub data Plant {
   rng: random.Rng,
   lab_rng: random.Rng,  // chooses the laboratory's delays, and what premature samples read
-  mixer: List<Text> = [],
-  dispenser: List<Text> = [],
-  lab: List<Text> = [],
+  book: LogBook = LogBook {},
   samples: List<List<Truth>> = [],
   milligrams: List<Int> = [],
   last_shot_ends: List<Int> = [],  // the minute at which each batch's last shot stops costing time
@@ -60,23 +58,25 @@ pub fn Plant.new(seed: u64, lab_seed: u64) -> Plant {
   Plant { rng: random.new(seed), lab_rng: random.new(lab_seed) }
 }
 
+fn name_of(batch: Int) -> Text { "B{batch.zero_pad(3)}" }
+
+fn cells_of(color: [F64; 3]) -> Text { "{color[0]},{color[1]},{color[2]}" }
+
 pub fn Plant.load(edit self, batch: Int, kg: Int, required: Int, target: [F64; 3]) {
-  ticket = "M{batch},{kg},{required},{target[0]},{target[1]},{target[2]},1"
-  @mixer.push("{stamp(0)},B{batch.zero_pad(3)},load,{ticket}")
+  @book.load(stamp(0), name_of(batch), "M{batch}", Kilograms(kg), required, cells_of(target))
 }
 
 pub fn Plant.switch(edit self, batch: Int, minute: Int, event: Str) {
-  @mixer.push("{stamp(minute)},B{batch.zero_pad(3)},{event},,,,,,,")
+  @book.event(stamp(minute), name_of(batch), event)
 }
 
 pub fn Plant.dispense(edit self, batch: Int, minute: Int, colorant: Int, milligrams: Int) {
-  grams = "{milligrams / 1000}.{(milligrams % 1000).zero_pad(3)}"
-  @dispenser.push("{stamp(minute)},B{batch.zero_pad(3)},{names[colorant]},{grams}")
+  @book.add(stamp(minute), name_of(batch), names[colorant], Grams.units(milligrams))
 }
 
 pub fn Plant.sample(edit self, batch: Int, minute: Int, color: [F64; 3]) {
-  times = "{stamp(minute)},{stamp(minute + @lab_rng.below(300))}"
-  @lab.push("{times},B{batch.zero_pad(3)},{color[0]},{color[1]},{color[2]}")
+  measured = minute + @lab_rng.below(300)
+  @book.sample(stamp(minute), stamp(measured), name_of(batch), cells_of(color))
 }
 
 pub fn tinted(color: [F64; 3], colorant: Int, milligrams: Int, kg: Int) -> [F64; 3] {
@@ -151,20 +151,9 @@ fn chaotic_plant(seed: u64, lab_seed: u64 = 0) -> Plant {
 }
 
 pub fn Plant.read(self) -> (List<Review>, effects.Effects) {
-  batches = logs.read_batches(
-    "time,batch,event,mixer,kg,stir_minutes,target_l,target_a,target_b,tolerance\n"
-      + @mixer.join("\n"),
-    "time,batch,colorant,grams\n" + @dispenser.join("\n"),
-    "drawn,measured,batch,l,a,b\n" + @lab.join("\n"),
-  )
-
+  batches = @book.read()
   learned = effects.learn(batches)
   (batches.map(batch => Review(batch, learned)), learned)
-}
-
-fn Plant.report(self) -> Text {
-  (reviews, learned) = @read()
-  report.write(reviews.map(review => review.batch), learned)
 }
 
 test "the rounds are what really happened, and every gram is in one" (seed: u64) {
@@ -219,16 +208,12 @@ test "the laboratory's delays and premature readings change no conclusion" (seed
 
 test "the order of the rows changes nothing" (seed: u64) {
   var plant = chaotic_plant(seed)
-  in_order = plant.report()
+  in_order = plant.book.report()
   var rng = random.new(seed)
-  rng.shuffle(edit plant.mixer)
-  rng.shuffle(edit plant.dispenser)
-  rng.shuffle(edit plant.lab)
-  expect plant.report() == in_order
-}
-
-fn Plant.instructions(self, share: Share = 100) -> Text {
-  instructions.write(@read().0.map(review => review.batch), share)
+  rng.shuffle(edit plant.book.mixer)
+  rng.shuffle(edit plant.book.dispenser)
+  rng.shuffle(edit plant.book.lab)
+  expect plant.book.report() == in_order
 }
 
 fn busy_plant(seed: u64, lab_seed: u64 = 0) -> Plant {
@@ -288,17 +273,17 @@ fn Plant.carry_out(edit self, edit standing: Standing, step: Str, share: Share) 
 
 // Returns the first word of each step.
 fn Plant.follow_advice(edit self, share: Share = 100) -> List<Text> {
-  text = @instructions(share)
+  lines = @book.advice(share)
   var waiting = copy @waiting, words = List<Text>()
   if waiting.is_empty() {
-    expect text == "No batch is in a mixer.\n"
+    expect lines == ["No batch is in a mixer."]
     return []
   }
 
-  expect text.lines().size == waiting.size
-  for i, line in text.lines() {
+  expect lines.size == waiting.size
+  for i, line in lines {
     (subject, some(step)) = line.cut_text(": ") else panic("each line has a step")
-    expect subject == "B{waiting[i].batch.zero_pad(3)} in M{waiting[i].batch}"
+    expect subject == "{name_of(waiting[i].batch)} in M{waiting[i].batch}"
     @carry_out(edit waiting[i], step, share)
     words.push(step.cut(' ').0)
   }
@@ -323,7 +308,7 @@ test "some of the plant's batches are held back, and one addition still finishes
   var plant = Plant(1, 1)
   for batch in 0..200 { plant.run_chaotic_batch(batch) }
   _ = plant.follow_advice(90)
-  expect plant.instructions(90).contains("(90% of the mix)")
+  expect plant.book.advice(90).any(line => line.ends_with("(90% of the mix)"))
   for _ in 0..2 { _ = plant.follow_advice(90) }
   expect plant.follow_advice(90).all(word => word == "unload,")
 }
@@ -340,17 +325,17 @@ test "premature readings, the laboratory's delays and the rows' order change no 
   seed: u64,
 ) {
   var plant = busy_plant(seed, 1), rng = random.new(seed)
-  rng.shuffle(edit plant.mixer)
-  rng.shuffle(edit plant.dispenser)
-  rng.shuffle(edit plant.lab)
-  expect plant.instructions() == busy_plant(seed, 2).instructions()
+  rng.shuffle(edit plant.book.mixer)
+  rng.shuffle(edit plant.book.dispenser)
+  rng.shuffle(edit plant.book.lab)
+  expect plant.book.advice() == busy_plant(seed, 2).book.advice()
 }
 
 // The laboratory's row at `position` gets a lightness that's 30 too high.
 fn Plant.mistype(edit self, position: Int) {
-  var cells: List<Text> = @lab[position].split(',').map(cell => "{cell}")
+  var cells: List<Text> = @book.lab[position].split(',').map(cell => "{cell}")
   cells[3] = "{(cells[3].to_float() else panic("it's a number")) + 30.0}"
-  @lab[position] = cells.join(",")
+  @book.lab[position] = cells.join(",")
 }
 
 test "a lone typo that upsets the fit is named with its true color, whatever else varies" (
@@ -361,17 +346,17 @@ test "a lone typo that upsets the fit is named with its true color, whatever els
     for batch in 0..8 { plant.run_chaotic_batch(batch) }
   }
 
-  truth = plants[0].read().0.map(review => review.batch)
+  truth = plants[0].book.read()
   expect checks.find(truth).is_empty()
-  if plants[0].lab.is_empty() { return }
+  if plants[0].book.lab.is_empty() { return }
 
   var rng = random.new(seed)
-  position = rng.below(plants[0].lab.size)
+  position = rng.below(plants[0].book.lab.size)
   for edit plant in plants { plant.mistype(position) }
-  rng.shuffle(edit plants[1].lab)
+  rng.shuffle(edit plants[1].book.lab)
   (reviews, learned) = plants[0].read()
   found = checks.find(reviews.map(review => review.batch))
-  expect found == checks.find(plants[1].read().0.map(review => review.batch))
+  expect found == checks.find(plants[1].book.read())
 
   // The typo makes all the misses, so its gain is at least the square of the typical one.
   sample = truth.flat_map(batch => batch.samples)[position]
