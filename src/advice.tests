@@ -1,4 +1,5 @@
 import ./fixtures { add, batch_of, draw, lab, minute, palette }
+import ./log_book { example_with }
 import ./mixes { Shot }
 
 fn step(batch: Batch, has_check: Bool = false, share: Share = 100) -> Step {
@@ -45,6 +46,36 @@ test "a repeat decides if it's within the tolerance of the sample before, CHECK 
   expect step(repeated(999.0, 999.0), has_check) == :out_of_reach
   expect step(repeated(50.75, 49.5), has_check) == :sample_again(light(-1.25))
   expect step(repeated(60.0, 999.0), has_check) == :sample_again(light(939.0))
+}
+
+test "a repeat sample that's farther than the tolerance from the one before is drawn again" {
+  book = example_with([
+    ["14:20 74,0,0", "15:00 black,125", "15:20 72.01,-0.02,-0.07", "15:40 70.21,-0.02,-0.07"],
+    ["14:20 72,0,0", "15:00 black,125", "15:20 70.01,-0.02,-0.07", "15:40 79.01,-0.02,-0.07"],
+    ["14:20 70.2,0,0", "14:40 72,0,0", "15:00 72.1,0,0"],
+    ["14:20 71.5,0,0", "14:40 70.5,0,0"],
+    ["14:05 75,0,0", "14:40 70.5,0,0"],
+  ])
+
+  expect book.advice() == [
+    "B in M1: sample again, as its last two samples are ΔE 1.80 apart",
+    "C in M2: sample again, as its last two samples are ΔE 9.00 apart",
+    "D in M3: add 131.6 g of black, for a predicted ΔE 0.08",
+    "E in M4: unload, as it passed at ΔE 0.50",
+    "F in M5: unload, as it passed at ΔE 0.50",
+  ]
+}
+
+test "a strong paint gets its advice once a repeat sample confirms the reading" {
+  book = example_with([
+    ["14:20 74,0,0", "15:00 black,200", "15:20 67.63,-0.07,-0.22", "15:40 67.6,-0.07,-0.22"],
+  ])
+
+  expect book.advice() == [
+    "CHECK: batch B's 14:20 sample read (74.00, 0.00, 0.00), but (70.82, -0.03, -0.11) would fit best",
+    "CHECK: batch B's 15:20 sample read (67.63, -0.07, -0.22), but (70.81, -0.04, -0.11) would fit best",
+    "B in M1: add 860.5 g of white, for a predicted ΔE 0.12 (strength 1.75)",
+  ]
 }
 
 test "a premature sample or an earlier repeat neither contradicts nor confirms the last sample" {

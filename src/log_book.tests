@@ -1,4 +1,5 @@
 // The one way to write logs in a test, and to see what the program makes of them.
+import time
 import ./batches { Batch, Grams, Kilograms }
 import ./effects
 import ./instructions
@@ -124,4 +125,51 @@ pub fn LogBook.sample_each(edit self, batches: [(Kilograms, Str)]) {
     @load_and_start("01:0{i}", batch, "M{i + 1}", kg)
     @sample("01:2{i}", "01:3{i}", batch, color)
   }
+}
+
+const example_mixer_log: Str = embed "../example/mixer.csv"
+const example_dispenser_log: Str = embed "../example/dispenser.csv"
+const example_lab_log: Str = embed "../example/lab.csv"
+
+fn rows_of(log: Str) -> List<Text> { log.lines()[1..].map(row => "{row}") }
+
+pub fn example() -> LogBook {
+  LogBook {
+    mixer: rows_of(example_mixer_log),
+    dispenser: rows_of(example_dispenser_log),
+    lab: rows_of(example_lab_log),
+    utc_offset: "+01:00",
+  }
+}
+
+// Changes a piece of text in whichever rows have it.
+pub fn LogBook.replacing(self, right: Str, wrong: Str) -> LogBook {
+  LogBook {
+    ..self,
+    mixer: @mixer.map(row => row.replace(right, wrong)),
+    dispenser: @dispenser.map(row => row.replace(right, wrong)),
+    lab: @lab.map(row => row.replace(right, wrong)),
+  }
+}
+
+// The example's logs, with more batches that are named B, C and so on. Each is 500 kg, is stirred
+// from 14:00, and has to come within 1 of (70, 0, 0). Its rows are shots, such as
+// "15:00 black,250", and readings, such as "15:20 68,0,0", which are measured ten minutes later.
+pub fn example_with(batches: [List<Str>]) -> LogBook {
+  var book = example()
+  for i, rows in batches {
+    batch = "BCDEF"[i..i + 1]
+    book.load_and_start("14:00", batch, "M{i + 1}", 500, stir_minutes: 15, target: "70,0,0")
+    for row in rows {
+      (clock, some(cells)) = row.cut(' ') else panic("a row starts with its time")
+      if cells.count(",") == 1 {
+        book.dispenser.push("{clock},{batch},{cells}")
+      } else {
+        drawn = time.parse(book.spelled_out(clock)) else panic("it's a time")
+        book.sample(clock, time.format(drawn + 10m), batch, cells)
+      }
+    }
+  }
+
+  book
 }

@@ -1,6 +1,5 @@
 // These tests run the real main on a simulated machine.
 import tasks
-import time
 import server/scenarios { CommandResult, run_command, start_command, write_file }
 
 const mixer_log: Str = embed "../example/mixer.csv"
@@ -317,236 +316,5 @@ test "a damaged log is reported on or refused, without a panic or a hang" (
   _ = tasks.isolated(limits: tasks.Limits { cpu: :total(1s), memory: 1 << 28 }, () => {
     batches = logs.read_batches(texts[0], texts[1], texts[2]) catch _ { return 0 }
     report.write(batches, effects.learn(batches)).size + instructions.write(batches).size
-  })
-}
-
-// Runs the command on the example's logs, with more batches that are named B, C and so on. Each is
-// 500 kg, is stirred from 14:00, and has to come within 1 of (70, 0, 0). Its rows are shots, such
-// as "15:00 black,250", and readings, such as "15:20 68,0,0", which are measured ten minutes later.
-fn run_with_batches(options: Str, batches: [List<Str>]) -> Text {
-  var mixer: Text = mixer_log, dispenser: Text = dispenser_log, lab: Text = lab_log
-  for i, rows in batches {
-    batch = "BCDEF"[i..i + 1]
-    mixer.add("2027-01-04T14:00:00+01:00,{batch},load,M{i + 1},500,15,70,0,0,1\n")
-    mixer.add("2027-01-04T14:00:00+01:00,{batch},start,,,,,,,\n")
-    for row in rows {
-      (clock, some(cells)) = row.cut(' ') else panic("a row starts with its time")
-      at = time.parse("2027-01-04T{clock}:00+01:00") else panic("it's a time")
-      if cells.count(",") == 1 {
-        dispenser.add("{time.format(at)},{batch},{cells}\n")
-      } else {
-        lab.add("{time.format(at)},{time.format(at + 10m)},{batch},{cells}\n")
-      }
-    }
-  }
-
-  write_file("m", mixer)
-  write_file("d", dispenser)
-  write_file("l", lab)
-  outcome = run_command("m d l {options}")
-  expect outcome.exit_code == 0
-  outcome.stdout
-}
-
-test "kilograms of colorants that cancel aren't advised if less will pass" with scenarios {
-  with_example(() => {
-    advice = run_with_batches("--next", [
-      ["14:20 72,-0.6,0"],
-      ["14:20 70.2,1.2,0.2"],
-      ["14:20 69.9,1,0"],
-      ["14:20 69.8,3.7,-1.4"],
-      ["14:20 69.1,0,-0.55"],
-    ])
-
-    expect advice.lines() == [
-      "B in M1: add 124.9 g of black, for a predicted ΔE 0.63",
-      "C in M2: add 534.4 g of blue + 1542.4 g of white + 494 g of yellow, for a predicted ΔE 0.00",
-      "D in M3: add 28 g of blue, for a predicted ΔE 0.97",
-      "E in M4: add 1731.4 g of blue + 5670.5 g of white + 1847 g of yellow, for a predicted ΔE 0.00",
-      "F in M5: add 598.8 g of white + 62.3 g of yellow, for a predicted ΔE 0.06",
-    ]
-  })
-}
-
-test "a repeat sample that's farther than the tolerance from the one before is drawn again"
-    with scenarios {
-  with_example(() => {
-    advice = run_with_batches("--next", [
-      ["14:20 74,0,0", "15:00 black,125", "15:20 72.01,-0.02,-0.07", "15:40 70.21,-0.02,-0.07"],
-      ["14:20 72,0,0", "15:00 black,125", "15:20 70.01,-0.02,-0.07", "15:40 79.01,-0.02,-0.07"],
-      ["14:20 70.2,0,0", "14:40 72,0,0", "15:00 72.1,0,0"],
-      ["14:20 71.5,0,0", "14:40 70.5,0,0"],
-      ["14:05 75,0,0", "14:40 70.5,0,0"],
-    ])
-
-    expect advice.lines() == [
-      "B in M1: sample again, as its last two samples are ΔE 1.80 apart",
-      "C in M2: sample again, as its last two samples are ΔE 9.00 apart",
-      "D in M3: add 131.6 g of black, for a predicted ΔE 0.08",
-      "E in M4: unload, as it passed at ΔE 0.50",
-      "F in M5: unload, as it passed at ΔE 0.50",
-    ]
-  })
-}
-
-test "a strong paint gets its advice once a repeat sample confirms the reading" with scenarios {
-  with_example(() => {
-    advice = run_with_batches("--next", [
-      ["14:20 74,0,0", "15:00 black,200", "15:20 67.63,-0.07,-0.22", "15:40 67.6,-0.07,-0.22"],
-    ])
-
-    expect advice.lines() == [
-      "CHECK: batch B's 14:20 sample read (74.00, 0.00, 0.00), but (70.82, -0.03, -0.11) would fit best",
-      "CHECK: batch B's 15:20 sample read (67.63, -0.07, -0.22), but (70.81, -0.04, -0.11) would fit best",
-      "B in M1: add 860.5 g of white, for a predicted ΔE 0.12 (strength 1.75)",
-    ]
-  })
-}
-
-test "a tiny shot gives no strength" with scenarios {
-  with_example(() => {
-    advice = run_with_batches("--next", [
-      ["14:20 74,0,0", "15:00 black,1", "15:20 73.92,0,0"],
-      ["14:20 74,0,0", "15:00 black,30", "15:20 73.28,-0.01,-0.02"],
-      ["14:20 74,0,0", "15:00 black,33", "15:20 73.21,-0.01,-0.03"],
-    ])
-
-    expect advice.lines() == [
-      "B in M1: add 244.7 g of black, for a predicted ΔE 0.14",
-      "C in M2: add 204.7 g of black, for a predicted ΔE 0.14",
-      "D in M3: add 133.8 g of black, for a predicted ΔE 0.15 (strength 1.50)",
-    ]
-  })
-}
-
-// Gives the marks in batch B's story, and its row of the summary.
-fn marks_of(rows: List<Str>) -> List<Text> {
-  (_, some(story)) = run_with_batches("", [rows]).cut_text("Batch B") else panic("B has a story")
-  story.lines()
-    .map(line => line.words().list().join(" "))
-    .filter(line => ["Round ", "OVER", "UNDO", "AVOID", "B "].any(word => line.starts_with(word)))
-}
-
-test "black doesn't undo an overshoot of black, after white that went too far" with scenarios {
-  with_example(() => {
-    marks = marks_of([
-      "14:20 72,0.95,0",
-      "15:00 black,250",
-      "15:20 68.02,0.9,-0.14",
-      "16:00 white,1520",
-      "16:20 70.45,0.95,-0.04",
-      "17:00 black,28",
-      "17:20 70,0.94,-0.06",
-    ])
-
-    expect marks == [
-      "Round 1",
-      "Round 2",
-      "OVERSHOOT: about 124 g of the 250 g of black was too much",
-      "Round 3",
-      "UNDO: the 1520 g of white only worked against round 2's overshoot",
-      "AVOIDABLE: 1.00 h lost mending an overshoot",
-      "Round 4",
-      "AVOIDABLE: 1.00 h lost mending an overshoot",
-      "B 1798 g 4 0 1 1 2 2.00",
-    ]
-  })
-}
-
-const black_overshoot: List<Str> = ["14:20 72,0,0", "15:00 black,250", "15:20 68.02,-0.05,-0.14"]
-
-test "black doesn't undo an overshoot of black, after unknown colorants" with scenarios {
-  with_example(() => {
-    marks = marks_of(
-      black_overshoot + [
-        "16:00 chalk,1250",
-        "16:00 zinc,1250",
-        "16:20 72,0,0",
-        "17:00 black,125",
-        "17:20 70.01,-0.02,-0.07",
-      ]
-    )
-
-    expect marks == [
-      "Round 1",
-      "Round 2",
-      "OVERSHOOT: about 124 g of the 250 g of black was too much",
-      "Round 3",
-      "AVOIDABLE: 1.00 h lost mending an overshoot",
-      "Round 4",
-      "AVOIDABLE: 1.00 h lost mending an overshoot",
-      "B 2875 g 4 0 1 0 2 2.00",
-    ]
-  })
-}
-
-test "yellow doesn't undo an overshoot of black, as it darkens too" with scenarios {
-  with_example(() => {
-    marks = marks_of(
-      black_overshoot + [
-        "16:00 white,1240",
-        "16:00 navy,300",
-        "16:00 cyan,300",
-        "16:20 70,0,-3",
-        "17:00 yellow,370",
-        "17:20 69.66,0.25,0.01",
-      ]
-    )
-
-    expect marks.last_items(3)
-      == ["Round 4", "AVOIDABLE: 1.00 h lost mending an overshoot", "B 2460 g 4 0 1 1 2 2.00"]
-  })
-}
-
-test "a repeat sample doesn't erase a later undo, and only takes its own minute" with scenarios {
-  with_example(() => {
-    rows: List<Str> = [
-      "14:20 68,-2,-3",
-      "15:00 white,1850",
-      "15:00 yellow,210",
-      "15:20 70.76,-1.8,-1.18",
-      "16:00 blue,230",
-      "16:00 yellow,510",
-      "16:20 69.34,-2.13,1.11",
-      "17:00 white,570",
-      "17:20 70.25,-2.12,1.15",
-    ]
-
-    expect marks_of(rows + ["16:21 69.34,-2.13,1.11"]) == [
-      "Round 1",
-      "Round 2",
-      "OVERSHOOT: about 424 g of the 1850 g of white was too much",
-      "Round 3",
-      "OVERSHOOT: about 206 g of the 230 g of blue was too much",
-      "OVERSHOOT: about 317 g of the 510 g of yellow was too much",
-      "Round 4",
-      "Round 5",
-      "UNDO: the 570 g of white only worked against round 3's overshoot",
-      "AVOIDABLE: 0.98 h lost mending an overshoot",
-      "B 3370 g 5 0 2 1 1 0.98",
-    ]
-
-    // A real repeat seldom reads exactly the same.
-    expect marks_of(rows + ["16:21 69.36,-2.12,1.09"]).last() == "B 3370 g 5 0 2 1 1 0.98"
-  })
-}
-
-test "a share that wouldn't pass is raised to the least percent that would" with scenarios {
-  with_example(() => {
-    advice = run_with_batches("--next --share 80", [
-      ["14:20 76,0,0"],
-      ["14:20 74,0,0"],
-      ["14:20 90,0,0"],
-      ["14:20 77,1.5,5"],
-      ["14:20 74,-0.95,0"],
-    ])
-
-    expect advice.lines() == [
-      "B in M1: add 315.9 g of black, for a predicted ΔE 0.98 (84% of the mix)",
-      "C in M2: add 200.6 g of black, for a predicted ΔE 0.81 (80% of the mix)",
-      "D in M3: add 1200.1 g of black + 83.3 g of yellow, for a predicted ΔE 0.82 (96% of the mix)",
-      "E in M4: add 258.6 g of black + 528 g of blue, for a predicted ΔE 0.92 (90% of the mix)",
-      "F in M5: add 238.9 g of black + 25.9 g of yellow, for a predicted ΔE 0.99 (96% of the mix)",
-    ]
   })
 }

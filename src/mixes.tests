@@ -1,6 +1,7 @@
 import random
 import ./effects { Effect }
 import ./fixtures { batch_of, knowing, lab, palette }
+import ./log_book { example_with }
 
 fn shots_text(mix: Mix?) -> Text {
   mix.map(found => found.shots.map(shot => "{shot.grams} {shot.colorant}").join(" + ")) else "none"
@@ -276,4 +277,22 @@ test "colorants only cancel wastefully if no other mix passes, at any strength" 
 
     model.compare([1.0, 2.0, 4.0][rng.below(3)], Share(rng.between(50, 100)))
   }
+}
+
+test "kilograms of colorants that cancel aren't advised if less will pass" {
+  book = example_with([
+    ["14:20 72,-0.6,0"],
+    ["14:20 70.2,1.2,0.2"],
+    ["14:20 69.9,1,0"],
+    ["14:20 69.8,3.7,-1.4"],
+    ["14:20 69.1,0,-0.55"],
+  ])
+
+  expect book.advice() == [
+    "B in M1: add 124.9 g of black, for a predicted ΔE 0.63",
+    "C in M2: add 534.4 g of blue + 1542.4 g of white + 494 g of yellow, for a predicted ΔE 0.00",
+    "D in M3: add 28 g of blue, for a predicted ΔE 0.97",
+    "E in M4: add 1731.4 g of blue + 5670.5 g of white + 1847 g of yellow, for a predicted ΔE 0.00",
+    "F in M5: add 598.8 g of white + 62.3 g of yellow, for a predicted ΔE 0.06",
+  ]
 }

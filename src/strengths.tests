@@ -2,6 +2,7 @@ import random
 import ./batches { Addition }
 import ./color { Color }
 import ./fixtures { add, batch_of, lab, palette }
+import ./log_book { example_with }
 
 fn lesson(additions: [Addition], change: Color) -> Lesson {
   Lesson { additions, paint: 100, change }
@@ -48,6 +49,20 @@ test "a lesson has to be expected to move the color by more than half the tolera
   expect strength_of([darkened(50, 1.0)]) == "none"
   expect strength_of([darkened(51, 1.02)]) == "2.000"
   expect strength_of([darkened(50, 9.0), darkened(100, 2.0)]) == "2.000"
+}
+
+test "a tiny shot gives no strength" {
+  book = example_with([
+    ["14:20 74,0,0", "15:00 black,1", "15:20 73.92,0,0"],
+    ["14:20 74,0,0", "15:00 black,30", "15:20 73.28,-0.01,-0.02"],
+    ["14:20 74,0,0", "15:00 black,33", "15:20 73.21,-0.01,-0.03"],
+  ])
+
+  expect book.advice() == [
+    "B in M1: add 244.7 g of black, for a predicted ΔE 0.14",
+    "C in M2: add 204.7 g of black, for a predicted ΔE 0.14",
+    "D in M3: add 133.8 g of black, for a predicted ΔE 0.15 (strength 1.50)",
+  ]
 }
 
 // The shots run from far too small to see up to ten times the tolerance, and some nearly cancel.

@@ -1,6 +1,7 @@
 import random
 import ./batches { Addition, Sample }
 import ./fixtures { add, batch_of, draw, lab, palette }
+import ./log_book { example_with }
 
 fn judged(additions: [Addition], samples: [Sample]) -> List<Verdict> {
   batch = batch_of(additions, samples)
@@ -141,6 +142,79 @@ test "taking back mending that went too far is no undo, though its round is stil
   expect marks(shots, samples) == ["black 50% over", "white undoes 0, repair", "repair"]
 }
 
+// Gives the marks in batch B's story, and its row of the summary.
+fn told_marks(rows: List<Str>) -> List<Text> {
+  (_, some(story)) = example_with([rows]).report().cut_text("Batch B") else panic("B has a story")
+  story.lines()
+    .map(line => line.words().list().join(" "))
+    .filter(line => ["Round ", "OVER", "UNDO", "AVOID", "B "].any(word => line.starts_with(word)))
+}
+
+test "black doesn't undo an overshoot of black, after white that went too far" {
+  told = told_marks([
+    "14:20 72,0.95,0",
+    "15:00 black,250",
+    "15:20 68.02,0.9,-0.14",
+    "16:00 white,1520",
+    "16:20 70.45,0.95,-0.04",
+    "17:00 black,28",
+    "17:20 70,0.94,-0.06",
+  ])
+
+  expect told == [
+    "Round 1",
+    "Round 2",
+    "OVERSHOOT: about 124 g of the 250 g of black was too much",
+    "Round 3",
+    "UNDO: the 1520 g of white only worked against round 2's overshoot",
+    "AVOIDABLE: 1.00 h lost mending an overshoot",
+    "Round 4",
+    "AVOIDABLE: 1.00 h lost mending an overshoot",
+    "B 1798 g 4 0 1 1 2 2.00",
+  ]
+}
+
+const black_overshoot: List<Str> = ["14:20 72,0,0", "15:00 black,250", "15:20 68.02,-0.05,-0.14"]
+
+test "black doesn't undo an overshoot of black, after unknown colorants" {
+  told = told_marks(
+    black_overshoot + [
+      "16:00 chalk,1250",
+      "16:00 zinc,1250",
+      "16:20 72,0,0",
+      "17:00 black,125",
+      "17:20 70.01,-0.02,-0.07",
+    ]
+  )
+
+  expect told == [
+    "Round 1",
+    "Round 2",
+    "OVERSHOOT: about 124 g of the 250 g of black was too much",
+    "Round 3",
+    "AVOIDABLE: 1.00 h lost mending an overshoot",
+    "Round 4",
+    "AVOIDABLE: 1.00 h lost mending an overshoot",
+    "B 2875 g 4 0 1 0 2 2.00",
+  ]
+}
+
+test "yellow doesn't undo an overshoot of black, as it darkens too" {
+  told = told_marks(
+    black_overshoot + [
+      "16:00 white,1240",
+      "16:00 navy,300",
+      "16:00 cyan,300",
+      "16:20 70,0,-3",
+      "17:00 yellow,370",
+      "17:20 69.66,0.25,0.01",
+    ]
+  )
+
+  expect told.last_items(3)
+    == ["Round 4", "AVOIDABLE: 1.00 h lost mending an overshoot", "B 2460 g 4 0 1 1 2 2.00"]
+}
+
 test "an addition that was needed anyway isn't an undo" {
   too_dark = draw(20, lab(47.0, -4.0, 0.0))
   expect marks(
@@ -229,6 +303,37 @@ test "a repeat that passes, or shows that the miss isn't the excess, ends the bl
   })
 
   expect after_repeat == ["white undoes 0, repair", "", ""]
+}
+
+test "a repeat sample doesn't erase a later undo, and only takes its own minute" {
+  rows: List<Str> = [
+    "14:20 68,-2,-3",
+    "15:00 white,1850",
+    "15:00 yellow,210",
+    "15:20 70.76,-1.8,-1.18",
+    "16:00 blue,230",
+    "16:00 yellow,510",
+    "16:20 69.34,-2.13,1.11",
+    "17:00 white,570",
+    "17:20 70.25,-2.12,1.15",
+  ]
+
+  expect told_marks(rows + ["16:21 69.34,-2.13,1.11"]) == [
+    "Round 1",
+    "Round 2",
+    "OVERSHOOT: about 424 g of the 1850 g of white was too much",
+    "Round 3",
+    "OVERSHOOT: about 206 g of the 230 g of blue was too much",
+    "OVERSHOOT: about 317 g of the 510 g of yellow was too much",
+    "Round 4",
+    "Round 5",
+    "UNDO: the 570 g of white only worked against round 3's overshoot",
+    "AVOIDABLE: 0.98 h lost mending an overshoot",
+    "B 3370 g 5 0 2 1 1 0.98",
+  ]
+
+  // A real repeat seldom reads exactly the same.
+  expect told_marks(rows + ["16:21 69.36,-2.12,1.09"]).last() == "B 3370 g 5 0 2 1 1 0.98"
 }
 
 test "an undo doesn't name an overshoot that's been mended already" {
