@@ -1,5 +1,6 @@
 import ./batches { Ticket }
 import ./fixtures { add, batch_of, draw, lab, minute }
+import ./log_book { example }
 
 // Gives each check's batch, the minute of its draw and its best lightness.
 fn named(batches: [Batch]) -> List<Text> {
@@ -84,4 +85,43 @@ test "two samples with nothing added between them make no miss, as in the fit" {
   )
   expect named([batch_of(shots, samples), straight("black")])
     == ["0 at 80: 60.00", "0 at 100: 50.00"]
+}
+
+test "a typo that hides every loss is named, and still counts in full" {
+  text = example().replacing("78.37", "87.37").report()
+  expect text.count("lost in the scatter") == 4
+  expect text.lines()[6..9] == [
+    "A lesson is typically ΔE 5.52 from what these effects predict.",
+    "CHECK: batch A-101's 07:15 sample read (87.37, -4.48, -13.04), but (78.40, -4.53, -13.01) would fit best",
+    "",
+  ]
+
+  expect text.lines().last_items(2) == [
+    "0.00 h lost to avoidable rounds",
+    "Rounds not fully judged: 13, so more hours may have been lost",
+  ]
+}
+
+test "a typo is named with the readings that would explain as much" {
+  text = example().replacing("-9.49", "-4.49").report()
+  expect text.lines()[6..11] == [
+    "A lesson is typically ΔE 1.57 from what these effects predict.",
+    "CHECK: batch A-101's 06:25 sample read (79.62, -3.63, -10.61), but (79.60, -3.57, -14.62) would fit best",
+    "CHECK: batch A-104's 10:25 sample read (81.52, -2.43, -6.47), but (81.54, -2.51, -1.45) would fit best",
+    "CHECK: batch A-104's 12:45 sample read (79.98, -3.57, -4.49), but (79.96, -3.49, -9.51) would fit best",
+    "",
+  ]
+
+  expect text.lines().last_items(3) == [
+    "1.63 h lost to avoidable rounds",
+    "  1.63 h mending an overshoot",
+    "Rounds not fully judged: 6, so more hours may have been lost",
+  ]
+}
+
+test "a typo that's within the tolerance isn't named" {
+  text = example().replacing("78.37", "78.87").report()
+  expect text.lines()[6..8]
+    == ["A lesson is typically ΔE 0.29 from what these effects predict.", ""]
+  expect text.cut_text("Summary").1 == example().report().cut_text("Summary").1
 }

@@ -127,9 +127,9 @@ pub fn LogBook.sample_each(edit self, batches: [(Kilograms, Str)]) {
   }
 }
 
-const example_mixer_log: Str = embed "../example/mixer.csv"
-const example_dispenser_log: Str = embed "../example/dispenser.csv"
-const example_lab_log: Str = embed "../example/lab.csv"
+pub const example_mixer_log: Str = embed "../example/mixer.csv"
+pub const example_dispenser_log: Str = embed "../example/dispenser.csv"
+pub const example_lab_log: Str = embed "../example/lab.csv"
 
 fn rows_of(log: Str) -> List<Text> { log.lines()[1..].map(row => "{row}") }
 

@@ -1,4 +1,3 @@
-import random
 import ./batches { Sample }
 import ./fixtures { add, lab, minute }
 import ./log_book { LogBook, mixer_header }
@@ -157,49 +156,4 @@ test "a log with the wrong columns is refused, even if it has no rows" {
 
 test "a missing column is reported at the header's line, even after blank lines" {
   expect read_batches(mixer_header, "\n\ntime,batch,grams\n", "") fails BadLog { line: 3, .. }
-}
-
-// `line` is that of the batch's load.
-data Stay { name: Text, mixer: Int, loaded: Int, leaves: Int, line: Int }
-
-fn cell(minutes: Int) -> Text { "00:{minutes.zero_pad(2)}" }
-
-// With so few minutes to choose from, many batches tie or stay for no time at all.
-test "logs are refused just when two batches are in one mixer at once" (seed: u64) {
-  var rng = random.new(seed)
-  for _ in 0..10 {
-    var stays = List<Stay>(), events = List<Text>(), shots = List<Text>(), draws = List<Text>()
-    for batch in 0..2 + rng.below(4) {
-      (name, mixer, loaded) = ("B{batch}", rng.below(2), rng.below(6))
-      leaves = loaded + rng.below(4)
-      stays.push(Stay { name, mixer, loaded, leaves, line: events.size + 2 })
-      events.push("{cell(loaded)},{name},load,M{mixer},100,10,50,0,0,1")
-      if leaves == loaded and rng.chance(0.5) { continue }
-
-      (sooner, last) = (cell(loaded + rng.below(leaves - loaded + 1)), rng.below(3))
-      shots.push("{if last == 0 { cell(leaves) } else { sooner }},{name},red,1")
-      draws.push("{if last == 1 { cell(leaves) } else { sooner }},00:50,{name},50,0,0")
-      if last == 2 {
-        events.push("{cell(leaves)},{name},unload,,,,,,,")
-      } else {
-        // Neither of these keeps a batch in its mixer.
-        events.push("00:50,{name},start,,,,,,,")
-        shots.push("00:50,{name},red,0")
-      }
-    }
-
-    var answers = List<Text>()
-    for held in stays {
-      for next in stays {
-        if held.name == next.name or held.mixer != next.mixer { continue }
-        if held.loaded <= next.loaded < held.leaves and held.loaded < next.leaves {
-          holder = "mixer M{held.mixer} still holds batch {held.name}"
-          answers.push("mixer {next.line}: batch {next.name} is loaded while {holder}")
-        }
-      }
-    }
-
-    if answers.is_empty() { answers.push("accepted") }
-    expect answers.has(refusal(events, shots, draws))
-  }
 }

@@ -1,5 +1,6 @@
 import ./batches { Addition, Batch, Sample }
 import ./fixtures { add, batch_of, draw, lab, minute, palette }
+import ./log_book { LogBook }
 
 // Gives each round's cause and minutes lost.
 fn lost(additions: [Addition], samples: [Sample], unloaded: Moment? = none) -> List<Text> {
@@ -62,4 +63,47 @@ test "a never-sampled round loses its own stirring, less what an earlier round l
   hasty = [add(11, "black", 300), add(30, "black", 5)]
   expect lost(hasty, [draw(10, lab(53.0, 0.0, 0.0)), draw(15)], minute(900))
     == ["", "", "premature 4"]
+}
+
+// It passes at 16:50, and still gets a last shot at 17:00.
+fn tinted_after_passing(batch: Str) -> LogBook {
+  var book = LogBook {}
+  book.load_and_start("16:00", batch, "M1", stir_minutes: 15)
+  book.sample("16:20", "16:25", batch, "54.5,0,0")
+  book.add("16:30", batch, "black", 50)
+  book.sample("16:50", "16:55", batch, "50.5,0,0")
+  book.add("17:00", batch, "black", 5)
+  book
+}
+
+test "a last shot loses its stirring and a pause in it, but not the night" {
+  var book = tinted_after_passing("N-1")
+  book.event("17:05", "N-1", "stop")
+  book.event("17:20", "N-1", "start")
+  book.event("18:00", "N-1", "stop")
+  book.event("2027-01-05T07:00:00Z", "N-1", "unload")
+  expect book.report().cut_text("Summary\n").1 == """
+    batch  colorant  rounds  premature  overshot  undoing  avoidable  hours lost
+    N-1        55 g       3          0         0        0          1        0.50
+    0.50 h lost to avoidable rounds
+      0.50 h tinting paint that was already within tolerance
+
+    """
+}
+
+test "a last shot loses no time after the unloading" {
+  var book = tinted_after_passing("N-2")
+  book.event("17:06", "N-2", "unload")
+  book.load_and_start("17:30", "N-3", "M1", stir_minutes: 15)
+  book.add("17:35", "N-3", "black", 20)
+  book.event("18:00", "N-3", "unload")
+  expect book.report().cut_text("Summary\n").1 == """
+    batch  colorant  rounds  premature  overshot  undoing  avoidable  hours lost
+    N-2        55 g       3          0         0        0          1        0.10
+    N-3        20 g       1          0         0        0          0        0.00
+    0.10 h lost to avoidable rounds
+      0.10 h tinting paint that was already within tolerance
+    Rounds not fully judged: 1, so more hours may have been lost
+
+    """
 }
