@@ -1,5 +1,5 @@
 import ./fixtures { add, batch_of, draw, lab, minute, palette }
-import ./log_book { example_with }
+import ./log_book { LogBook, example_with, five_known_colorants }
 import ./mixes { Shot }
 
 fn step(batch: Batch, has_check: Bool = false, share: Share = 100) -> Step {
@@ -24,6 +24,21 @@ test "a batch is sampled first, unless a trusted sample has all that was dispens
 test "a CHECK holds back both adding and unloading" {
   batch = batch_of([], [draw(10, light(each(50.0, 53.0, 999.0)))])
   expect step(batch, has_check: true, share: each(100, 80)) == :check_reading
+}
+
+test "a CHECK of any of its samples holds back a batch's advice, and no other's" {
+  var book = LogBook {}
+  for suffix in ["", "1", "2", "3"] { book.teach("black", "52,0,0", suffix) }
+  book.sample_each([(100, "60,0,0"), (100, "52,0,0")])
+  book.add("01:25", "A", "black", 50)
+  book.sample("01:50", "01:52", "A", "65,0,0")
+  book.add("01:55", "A", "black", 50)
+  book.sample("02:20", "02:22", "A", "52,0,0")
+  expect book.advice() == [
+    "CHECK: batch A's 01:50 sample read (65.00, 0.00, 0.00), but (56.00, 0.00, 0.00) would fit best",
+    "A in M1: no advice until its reading is checked",
+    "B in M2: add 25 g of black, for a predicted ΔE 0.00",
+  ]
 }
 
 test "the last sample decides between unloading, adding and neither" {
@@ -121,4 +136,32 @@ test "a shot at the very moment of a trusted draw makes a lesson, and an earlier
     expect step(batch_of([add(at, "black", 10)], samples), share: 80) is :add(mix, _)
       and mix.share == share
   }
+}
+
+test "only two trusted samples with an addition between them end the holding back" {
+  var book = five_known_colorants()
+  for i, batch in ["A", "B", "C", "D", "E"] { book.load_and_start("01:0{i}", batch, "M{i + 1}") }
+  book.sample("01:20", "01:25", "A", "56,0.1,0.2")
+  book.add("01:30", "A", "black", 45)
+  book.sample("01:45", "01:50", "A", "52.4,0.055,0.065")
+
+  // B is tinted before its first sample, C is only sampled again, and D's first is premature.
+  book.add("01:05", "B", "black", 50)
+  book.sample("01:25", "01:30", "B", "52.4,0.1,0.2")
+  book.sample("01:20", "01:25", "C", "52.4,0.1,0.2")
+  book.sample("01:40", "01:45", "C", "52.4,0.1,0.2")
+  book.sample("01:10", "01:15", "D", "57,0,0")
+  book.add("01:20", "D", "black", 50)
+  book.sample("01:40", "01:45", "D", "52.4,0.1,0.2")
+
+  book.sample("01:20", "01:25", "E", "54,0,0")
+  book.add("01:30", "E", "green", 40)
+  book.sample("01:45", "01:50", "E", "52.4,0.1,0.2")
+  expect book.advice(share: 90) == [
+    "A in M1: add 30 g of black, for a predicted ΔE 0.04",
+    "B in M2: add 27.1 g of black, for a predicted ΔE 0.27 (90% of the mix)",
+    "C in M3: add 27.1 g of black, for a predicted ΔE 0.27 (90% of the mix)",
+    "D in M4: add 27.1 g of black, for a predicted ΔE 0.27 (90% of the mix)",
+    "E in M5: add 30.1 g of black, for a predicted ΔE 0.13",
+  ]
 }

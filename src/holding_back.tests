@@ -1,4 +1,64 @@
-import ./log_book { example_with }
+import ./log_book { LogBook, example_with, five_known_colorants }
+
+test "a first correction is held back to its share, unless that's 100" {
+  var book = five_known_colorants()
+  book.sample_each([(500, "52.4,0.1,0.2"), (500, "53,1.1,3.2"), (800, "52,-1.2,-2")])
+  expect book.advice(share: 80) == [
+    "A in M1: add 120.2 g of black, for a predicted ΔE 0.50 (80% of the mix)",
+    "B in M2: add 72.2 g of black + 311.4 g of blue, for a predicted ΔE 0.91 (80% of the mix)",
+    "C in M3: add 111.4 g of black + 139.3 g of red + 276.2 g of yellow, for a predicted ΔE 0.61 (80% of the mix)",
+  ]
+
+  expect book.advice(share: 100) == [
+    "A in M1: add 150.3 g of black, for a predicted ΔE 0.13",
+    "B in M2: add 90.2 g of black + 389.2 g of blue, for a predicted ΔE 0.09",
+    "C in M3: add 139.2 g of black + 174.1 g of red + 345.2 g of yellow, for a predicted ΔE 0.00",
+  ]
+}
+
+test "half of a printed amount rounds up, so it's never 0 g" {
+  var book = five_known_colorants()
+  book.sample_each([(500, "51.6,0.1,0.2"), (0.5, "51.6,0,0")])
+  book.load_and_start("01:02", "C", "M3", tolerance: 1.2)
+  book.sample("01:22", "01:32", "C", "48.5,0,-0.1")
+  expect book.advice(share: 50) == [
+    "A in M1: add 50.2 g of black, for a predicted ΔE 0.82 (50% of the mix)",
+    "B in M2: add 0.1 g of black, for a predicted ΔE 0.06 (50% of the mix)",
+    "C in M3: add 93.8 g of white, for a predicted ΔE 0.75 (50% of the mix)",
+  ]
+}
+
+test "a share changes no other step, and nor a strong batch's mix" {
+  var book = five_known_colorants()
+  for i, batch in ["A", "B", "C", "D"] { book.load_and_start("01:0{i}", batch, "M{i + 1}") }
+  book.sample("01:20", "01:25", "A", "55.6,0.1,0.2")
+  book.add("01:30", "A", "black", 10)
+  book.sample("01:45", "01:50", "A", "54,0.08,0.14")
+  book.sample("01:21", "01:30", "B", "50.3,0.2,-0.1")
+  book.add("01:10", "C", "black", 20)
+  book.sample("01:23", "01:30", "D", "20,0,0")
+  book.load_and_start("01:04", "E", "M5", tolerance: 2.0)
+  book.sample("01:24", "01:30", "E", "55,0.1,0.2")
+  expect book.advice(share: 75) == [
+    "A in M1: add 25 g of black, for a predicted ΔE 0.03 (strength 1.98)",
+    "B in M2: unload, as it passed at ΔE 0.37",
+    "C in M3: sample from 01:20",
+    "D in M4: no advice, as no known mix reaches the target",
+    "E in M5: add 46.4 g of black, for a predicted ΔE 1.25 (75% of the mix)",
+  ]
+}
+
+test "a batch gets more than its share if that isn't predicted to pass" {
+  var book = LogBook {}
+  book.teach("black", "52,0,0")
+  book.sample_each([(100, "55,0,0"), (100, "55.2,0,0"), (100, "52,0,0.95"), (100, "52,0,1")])
+  expect book.advice(share: 80) == [
+    "A in M1: add 50 g of black, for a predicted ΔE 1.00 (80% of the mix)",
+    "B in M2: add 52.7 g of black, for a predicted ΔE 0.98 (81% of the mix)",
+    "C in M3: add 21.3 g of black, for a predicted ΔE 1.00 (85% of the mix)",
+    "D in M4: add 25 g of black, for a predicted ΔE 1.00",
+  ]
+}
 
 test "a share that wouldn't pass is raised to the least percent that would" {
   book = example_with([

@@ -21,6 +21,19 @@ test "a batch waits until it's unloaded, or another is loaded into its mixer" {
   expect waiting([loaded_in("M1", 0), loaded_in("M1", 10, is_unloaded: true)]).is_empty()
 }
 
+test "a batch whose unloading wasn't logged is gone once its mixer is loaded again" {
+  var book = LogBook {}
+  book.load_and_start("01:00", "A", "M1")
+  book.sample("01:20", "01:30", "A", "53,0,0")
+  book.load_and_start("03:20", "B", "M1")
+  book.sample("03:40", "03:50", "B", "50.6,0,0.8")
+  book.load_and_start("01:01", "C", "M2")
+  book.sample("01:21", "01:31", "C", "53,0,0")
+  book.load_and_start("05:00", "D", "M2")
+  book.event("05:30", "D", "unload")
+  expect book.advice() == ["B in M1: unload, as it passed at ΔE 1.00"]
+}
+
 test "a load at the same moment isn't a later one" {
   expect waiting([loaded_in("M1", 0), loaded_in("M1", 0)]) == [0, 1]
   expect waiting([loaded_in("M1", 0), loaded_in("M1", 0, is_unloaded: true)]) == [0]

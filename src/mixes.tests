@@ -1,7 +1,7 @@
 import random
 import ./effects { Effect }
 import ./fixtures { batch_of, knowing, lab, palette }
-import ./log_book { example_with }
+import ./log_book { LogBook, example_with, five_known_colorants }
 
 fn shots_text(mix: Mix?) -> Text {
   mix.map(found => found.shots.map(shot => "{shot.grams} {shot.colorant}").join(" + ")) else "none"
@@ -95,6 +95,68 @@ test "stronger paint takes less, and a colorant with an unknown effect is never 
   }
 
   expect mix_for(lab(-3.0, 0.0, 0.0), learned) == "none"
+}
+
+test "a batch gets one, two or three colorants, or is unloaded" {
+  var book = five_known_colorants()
+  book.sample_each([
+    (500, "52.4,0.1,0.2"),
+    (500, "53,1.1,3.2"),
+    (800, "54,-2,-3"),
+    (100, "50.3,0.2,-0.1"),
+    (100, "46,0,-0.1"),
+    (100, "53,0,-0.7"),
+  ])
+
+  expect book.advice() == [
+    "A in M1: add 150.3 g of black, for a predicted ΔE 0.13",
+    "B in M2: add 90.2 g of black + 389.2 g of blue, for a predicted ΔE 0.09",
+    "C in M3: add 300.6 g of black + 295.3 g of red + 511.8 g of yellow, for a predicted ΔE 0.00",
+    "D in M4: unload, as it passed at ΔE 0.37",
+    "E in M5: add 498.8 g of white, for a predicted ΔE 0.15",
+    "F in M6: add 36.5 g of black + 20.2 g of yellow, for a predicted ΔE 0.02",
+  ]
+}
+
+test "there's no advice if it would miss, take too much or need an unknown colorant" {
+  var book = LogBook {}
+  book.teach("black", "52,0,0")
+  book.teach("carbon", "52,0,0")
+  book.teach("white", "60.2,0,0")
+  book.sample_each([
+    (100, "52,0,0.8"),
+    (100, "52,0,1.2"),
+    (100, "31,0,0"),
+    (100, "28,0,0"),
+    (100, "50,-3,0"),
+  ])
+
+  book.add("01:06", "E", "red", 50)
+  expect book.advice() == [
+    "A in M1: add 25 g of black, for a predicted ΔE 0.80",
+    "B in M2: no advice, as no known mix reaches the target",
+    "C in M3: add 9500 g of white, for a predicted ΔE 0.00",
+    "D in M4: no advice, as no known mix reaches the target",
+    "E in M5: no advice, as no known mix reaches the target",
+  ]
+}
+
+test "kilograms of colorants that cancel aren't advised if less will pass" {
+  book = example_with([
+    ["14:20 72,-0.6,0"],
+    ["14:20 70.2,1.2,0.2"],
+    ["14:20 69.9,1,0"],
+    ["14:20 69.8,3.7,-1.4"],
+    ["14:20 69.1,0,-0.55"],
+  ])
+
+  expect book.advice() == [
+    "B in M1: add 124.9 g of black, for a predicted ΔE 0.63",
+    "C in M2: add 534.4 g of blue + 1542.4 g of white + 494 g of yellow, for a predicted ΔE 0.00",
+    "D in M3: add 28 g of blue, for a predicted ΔE 0.97",
+    "E in M4: add 1731.4 g of blue + 5670.5 g of white + 1847 g of yellow, for a predicted ΔE 0.00",
+    "F in M5: add 598.8 g of white + 62.3 g of yellow, for a predicted ΔE 0.06",
+  ]
 }
 
 fn held_back_for(miss: Color, share: Share, learned: Effects = palette()) -> Mix {
@@ -277,22 +339,4 @@ test "colorants only cancel wastefully if no other mix passes, at any strength" 
 
     model.compare([1.0, 2.0, 4.0][rng.below(3)], Share(rng.between(50, 100)))
   }
-}
-
-test "kilograms of colorants that cancel aren't advised if less will pass" {
-  book = example_with([
-    ["14:20 72,-0.6,0"],
-    ["14:20 70.2,1.2,0.2"],
-    ["14:20 69.9,1,0"],
-    ["14:20 69.8,3.7,-1.4"],
-    ["14:20 69.1,0,-0.55"],
-  ])
-
-  expect book.advice() == [
-    "B in M1: add 124.9 g of black, for a predicted ΔE 0.63",
-    "C in M2: add 534.4 g of blue + 1542.4 g of white + 494 g of yellow, for a predicted ΔE 0.00",
-    "D in M3: add 28 g of blue, for a predicted ΔE 0.97",
-    "E in M4: add 1731.4 g of blue + 5670.5 g of white + 1847 g of yellow, for a predicted ΔE 0.00",
-    "F in M5: add 598.8 g of white + 62.3 g of yellow, for a predicted ΔE 0.06",
-  ]
 }

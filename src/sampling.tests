@@ -1,5 +1,6 @@
 import ./batches { Addition, Run, Ticket }
 import ./fixtures { add, batch_of, draw, minute }
+import ./log_book { LogBook }
 
 fn stirred(runs: List<Run>, additions: [Addition]) -> Batch {
   Batch { ..batch_of(additions, []), runs }
@@ -39,4 +40,40 @@ test "paint that needs no stirring can be sampled at once, even in a stopped mix
   batch = stirred([], [add(30, "red", 1)])
   expect earliest(Batch { ..batch, ticket: Ticket { ..batch.ticket, required_stirring: 0s } })
     == :from(minute(30))
+}
+
+test "a batch with no trusted sample of all its colorant is told when to sample" {
+  var book = LogBook {}
+  book.load_and_start("00:00", "A", "M1")
+  book.add("00:05", "A", "black", 10)
+
+  book.load_and_start("00:01", "B", "M2")
+  book.sample("00:21", "00:25", "B", "52,0,0")
+  book.add("00:30", "B", "black", 10)
+  book.event("00:33", "B", "stop")
+  book.sample("00:34", "00:38", "B", "50,0,0")
+  book.event("00:45", "B", "start")
+
+  book.load_and_start("00:02", "C", "M3")
+  book.sample("00:22", "00:50", "C", "50,0,0")
+  book.add("00:30", "C", "black", 10)
+  book.event("00:33:30", "C", "stop")
+
+  book.load("00:03", "D", "M4", stir_minutes: 75)
+
+  book.load_and_start("00:04", "E", "M5")
+  book.sample("00:24", "00:30", "E", "50,0,0")
+  book.add("00:24", "E", "black", 10)
+  book.event("01:00", "E", "stop")
+
+  book.load_and_start("23:20", "F", "M6")
+  book.add("23:55:15", "F", "black", 10)
+  expect book.advice() == [
+    "A in M1: sample from 00:15",
+    "B in M2: sample from 00:52",
+    "C in M3: start the mixer, stir for 7 min, then sample",
+    "D in M4: start the mixer, stir for 75 min, then sample",
+    "E in M5: sample from 00:34",
+    "F in M6: sample from 2027-01-05 00:06",
+  ]
 }

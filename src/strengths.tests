@@ -2,7 +2,7 @@ import random
 import ./batches { Addition }
 import ./color { Color }
 import ./fixtures { add, batch_of, lab, palette }
-import ./log_book { example_with }
+import ./log_book { LogBook, example_with }
 
 fn lesson(additions: [Addition], change: Color) -> Lesson {
   Lesson { additions, paint: 100, change }
@@ -21,6 +21,22 @@ test "a strength is used from 1.1 up" {
   expect strength_of([darkened(100, 2.0)]) == "2.000"
   expect strength_of([darkened(100, each(1.1, 51.1 - 50.0, 61.3 - 60.2))]) == "1.100"
   expect strength_of([darkened(100, each(1.099, 1.0, 0.5, 0.0, -2.0))]) == "none"
+}
+
+test "a strong batch gets less, and a weak one no more" {
+  var book = LogBook {}
+  for suffix in ["", "1"] { book.teach("black", "52,0,0", suffix) }
+  book.sample_each([(100, "54.8,0,0"), (100, "53.6,0,0"), (100, "54.04,0,0")])
+  for i, batch in ["A", "B", "C"] {
+    book.add("01:3{5 + i}", batch, "black", 10)
+    book.sample("01:5{i}", "01:5{5 + i}", batch, "53.2,0,0")
+  }
+
+  expect book.advice() == [
+    "A in M1: add 20 g of black, for a predicted ΔE 0.00 (strength 1.99)",
+    "B in M2: add 39.9 g of black, for a predicted ΔE 0.00",
+    "C in M3: add 39.9 g of black, for a predicted ΔE 0.00",
+  ]
 }
 
 test "the strength is fitted by least squares, so a larger lesson counts for more" {
