@@ -93,6 +93,27 @@ test "a strong paint gets its advice once a repeat sample confirms the reading" 
   ]
 }
 
+test "a CHECK holds the advice again once more is added, until another repeat agrees" {
+  confirmed: List<Str> = [
+    "14:20 74,0,0",
+    "15:00 black,200",
+    "15:20 67.63,-0.07,-0.22",
+    "15:40 67.6,-0.07,-0.22",
+  ]
+
+  mended = confirmed + ["16:00 white,860.5", "16:20 70.01,-0.02,-0.12"]
+  book = example_with([mended, ["14:20 72,0,0", "14:40 75,0,0", "15:00 black,100"]])
+  expect book.advice() == [
+    "CHECK: batch B's 14:20 sample read (74.00, 0.00, 0.00), but (70.82, -0.03, -0.11) would fit best",
+    "CHECK: batch B's 15:20 sample read (67.63, -0.07, -0.22), but (70.81, -0.04, -0.11) would fit best",
+    "B in M1: no advice until its reading is checked",
+    "C in M2: sample from 15:15",
+  ]
+
+  expect example_with([mended + ["16:40 70.01,-0.02,-0.12"]]).advice().last()
+    == "B in M1: unload, as it passed at ΔE 0.12"
+}
+
 test "a premature sample or an earlier repeat neither contradicts nor confirms the last sample" {
   color = light(each(50.0, 60.0))
   after_premature = batch_of([], [draw(9, color), draw(20)])

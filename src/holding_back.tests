@@ -77,3 +77,12 @@ test "a share that wouldn't pass is raised to the least percent that would" {
     "F in M5: add 238.9 g of black + 25.9 g of yellow, for a predicted ΔE 0.99 (96% of the mix)",
   ]
 }
+
+test "a mix that barely passes is held back if a share passes too, and else stays whole" {
+  book = example_with([["14:20 70,2,0"], ["14:20 70,1.1,0"], ["14:20 74,-0.944,0"]])
+  expect book.advice(share: 80) == [
+    "B in M1: add 724.8 g of blue + 2280 g of white + 701.8 g of yellow, for a predicted ΔE 0.40 (80% of the mix)",
+    "C in M2: add 66.7 g of blue + 54.4 g of yellow, for a predicted ΔE 1.00 (80% of the mix)",
+    "D in M3: add 250 g of black, for a predicted ΔE 1.00",
+  ]
+}

@@ -7,6 +7,7 @@ const example_report: Str = embed "../example/report.txt"
 const morning_mixer_log: Str = embed "../example/morning/mixer.csv"
 const morning_dispenser_log: Str = embed "../example/morning/dispenser.csv"
 const morning_lab_log: Str = embed "../example/morning/lab.csv"
+const morning_next: Str = embed "../example/morning/next.txt"
 const morning_share: Str = embed "../example/morning/share.txt"
 
 fn with_example(scene: fn()) {
@@ -55,6 +56,36 @@ fn with_morning(scene: fn()) {
     write_file("d", morning_dispenser_log)
     write_file("l", morning_lab_log)
     scene()
+  })
+}
+
+// Reverses the rows and the columns, and adds a column of notes.
+fn rearranged(log: Str) -> Text {
+  lines = log.lines().map(line => line.split(',').list().reversed().join(","))
+  var text = "{lines[0]},note\n"
+  for i, row in lines[1..].reversed() {
+    text.add("{row},{if i == 1 { `"checked, twice"` } else { "" }}\n")
+  }
+
+  text
+}
+
+test "the order of the rows and columns, and a column of notes, change no advice" with scenarios {
+  with_example(() => {
+    write_file("m", rearranged(morning_mixer_log))
+    write_file("d", rearranged(morning_dispenser_log))
+    write_file("l", rearranged(morning_lab_log))
+    expect run_command("--next m d l") == CommandResult { stdout: morning_next }
+  })
+}
+
+test "a time with no offset from UTC is refused with its line" with scenarios {
+  with_morning(() => {
+    write_file("d", morning_dispenser_log.replace("07:25:00+01:00", "07:25:00"))
+    expect run_command("m d l") == CommandResult {
+      exit_code: 1,
+      stderr: "shade: dispenser log, line 6: time: expected a time such as 2027-01-04T08:30:00+01:00\n",
+    }
   })
 }
 

@@ -81,6 +81,19 @@ test "a tiny shot gives no strength" {
   ]
 }
 
+// 77 was typed for 74, so the batch really needs 125.8 g.
+test "a reading with a CHECK still sets the strength once a repeat agrees" {
+  book = example_with([
+    ["14:20 77,0,0", "15:00 black,125", "15:20 72.01,-0.02,-0.07", "15:40 72.01,-0.02,-0.07"],
+  ])
+
+  expect book.advice() == [
+    "CHECK: batch B's 14:20 sample read (77.00, 0.00, 0.00), but (74.00, 0.00, 0.00) would fit best",
+    "CHECK: batch B's 15:20 sample read (72.01, -0.02, -0.07), but (75.01, -0.02, -0.07) would fit best",
+    "B in M1: add 50.3 g of black, for a predicted ΔE 0.14 (strength 2.29)",
+  ]
+}
+
 // The shots run from far too small to see up to ten times the tolerance, and some nearly cancel.
 test "readings that are a tenth of the tolerance off never put the strength out by a fifth" (
   seed: u64,
