@@ -3,7 +3,7 @@ import ./batches { Batch, Ticket }
 import ./checks { Check }
 import ./color { Color }
 import ./effects { Effects }
-import ./lessons { Lesson }
+import ./lessons { Interval }
 import ./mixers
 import ./mixes { Mix, Share }
 import ./rounds { is_stirred_in }
@@ -130,7 +130,7 @@ pub proof fn premature_readings_change_no_advice(batches: [Batch], others: [Batc
   checks.premature_readings_change_no_check(batches, others)
   mixers.the_same_batches_wait(batches, others)
   prove every i, batch in batches {
-    identical(lessons.taught_by(batch), lessons.taught_by(others[i]))
+    identical(lessons.intervals_of(batch), lessons.intervals_of(others[i]))
       and identical(settled_color(batch), settled_color(others[i]))
       and sampling.earliest(batch) == sampling.earliest(others[i])
   } by {
@@ -188,8 +188,7 @@ pub proof fn only_first_corrections_are_held_back(batches: [Batch], share: Share
   }
 
   prove every batch in batches {
-    lessons.has_lesson(batch)
-      == lessons.taught_by(batch).any(lesson => not lesson.additions.is_empty())
+    lessons.has_lesson(batch) == not lessons.taught_by(batch).is_empty()
   } by {
     lessons.additions_make_a_lesson(batch)
   }
@@ -200,34 +199,34 @@ fn step_for(batch: Batch, has_check: Bool, learned: Effects, share: Share) -> St
   claim identical(result, match settled_color(batch) {
     none => :sample(sampling.earliest(batch))
     some(color) =>
-      step_from(batch.ticket, color, lessons.taught_by(batch), has_check, learned, share)
+      step_from(batch.ticket, color, lessons.intervals_of(batch), has_check, learned, share)
   })
 
   color = rounds.split(batch).last()?.trusted_color() else return :sample(sampling.earliest(batch))
-  step_from(batch.ticket, color, lessons.find(batch), has_check, learned, share)
+  proof last_interval_gives_the_gap(batch)
+  step_from(batch.ticket, color, lessons.find_intervals(batch), has_check, learned, share)
 }
 
 fn step_from(
   ticket: Ticket,
   color: Color,
-  taught: [Lesson],
+  take intervals: List<Interval>,
   has_check: Bool,
   learned: Effects,
   share: Share,
 ) -> Step {
-  // A last lesson with no additions is a repeat sample, which settles the color whatever the fit
-  // says.
-  if taught.last() is some(repeat) and repeat.additions.is_empty() {
-    if not ticket.allows(repeat.change) { return :sample_again(repeat.change) }
+  // A repeat that agrees settles the color, whatever the fit says.
+  if intervals.last() is some(:repeat(gap)) {
+    if not ticket.allows(gap) { return :sample_again(gap) }
   } else if has_check {
     return :check_reading
   }
 
   miss = ticket.miss(color)
   if ticket.allows(miss) { return :unload(miss) }
+  taught = lessons.among(intervals)
   strength = strengths.find(ticket, taught, learned)
   mix = mixes.best(ticket, miss, learned, strength else 1.0) else return :out_of_reach
-  has_lesson = taught.any(lesson => not lesson.additions.is_empty())
-  if has_lesson { return :add(mix, strength) }
+  if not taught.is_empty() { return :add(mix, strength) }
   :add(mix.held_back(share, ticket, miss, learned, strength else 1.0), strength)
 }

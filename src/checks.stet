@@ -2,15 +2,15 @@
 import ./batches { Batch }
 import ./color { Color }
 import ./equations { Problem }
-import ./lessons { Lesson }
+import ./lessons { Interval }
 import ./refit { Correction, Part }
 import ./rounds
 
 // `batch` is the position of the sample's batch, and `best` is the color that would fit best.
 pub data Check { batch: Int, drawn: Moment, reading: Color, best: Color }
 
-// All that a batch's checks depend on. There's a lesson from each trusted reading to the next.
-data Evidence { tolerance: F64, readings: List<(Moment, Color)>, lessons: List<Lesson> }
+// All that a batch's checks depend on. There's an interval from each trusted reading to the next.
+data Evidence { tolerance: F64, readings: List<(Moment, Color)>, intervals: List<Interval> }
 
 data Candidate { batch: Int, drawn: Moment, reading: Color, parts: List<Part> }
 
@@ -30,7 +30,7 @@ pub proof fn premature_readings_change_no_check(batches: [Batch], others: [Batch
   }
 
   prove every i, batch in batches {
-    identical(lessons.taught_by(batch), lessons.taught_by(others[i]))
+    identical(lessons.intervals_of(batch), lessons.intervals_of(others[i]))
       and identical(lessons.trusted_readings(batch), lessons.trusted_readings(others[i]))
   } by {
     lessons.teach_alike(batch, others[i])
@@ -40,7 +40,7 @@ pub proof fn premature_readings_change_no_check(batches: [Batch], others: [Batch
 fn evidence_of(batch: Batch) -> Evidence {
   claim identical(result.tolerance, batch.ticket.tolerance)
     and identical(result.readings, lessons.trusted_readings(batch))
-    and identical(result.lessons, lessons.taught_by(batch))
+    and identical(result.intervals, lessons.intervals_of(batch))
 
   history = rounds.split(batch)
   var readings = List<(Moment, Color)>()
@@ -48,12 +48,11 @@ fn evidence_of(batch: Batch) -> Evidence {
     if not history[i].is_premature() { readings.push((sample.drawn, sample.color)) }
   }
 
-  Evidence { tolerance: batch.ticket.tolerance, readings, lessons: lessons.find(batch) }
+  Evidence { tolerance: batch.ticket.tolerance, readings, intervals: lessons.find_intervals(batch) }
 }
 
 fn find_in(evidence: [Evidence]) -> List<Check> {
-  problem = Problem(evidence.flat_map(each => each.lessons))
-  candidates = candidates_in(evidence)
+  (problem, candidates) = pose(evidence)
   parts = candidates.map(candidate => candidate.parts)
   corrections = refit.best_corrections(problem.unknowns.size, problem.equations, parts)
   greatest = corrections.filter_map(each => each?.gain).max() else return []
@@ -70,24 +69,24 @@ fn find_in(evidence: [Evidence]) -> List<Check> {
   checks
 }
 
-// The equations are numbered as in a Problem, which has one for each lesson with any additions.
-fn candidates_in(evidence: [Evidence]) -> List<Candidate> {
-  var candidates = List<Candidate>(), equation = 0
+// Returns the lessons' equations, and each reading with its parts in them.
+fn pose(evidence: [Evidence]) -> (Problem, List<Candidate>) {
+  var problem = Problem([]), candidates = List<Candidate>()
   for batch, own in evidence {
     first = candidates.size
     for (drawn, reading) in own.readings {
       candidates.push(Candidate { batch, drawn, reading, parts: [] })
     }
 
-    for i, lesson in own.lessons {
-      if lesson.additions.is_empty() { continue }
+    for i, interval in own.intervals {
+      :lesson(lesson) = interval else continue
+      equation = problem.add(lesson)
       candidates[first + i].parts.push(Part { equation, sign: -1.0 })
       candidates[first + i + 1].parts.push(Part { equation, sign: 1.0 })
-      equation += 1
     }
   }
 
-  candidates
+  (problem, candidates)
 }
 
 fn is_wild(correction: Correction, greatest_gain: F64, tolerance: F64) -> Bool {

@@ -4,11 +4,12 @@ import ./fit { Equation, Term }
 import ./lessons { Lesson }
 
 // `unknowns` gives each colorant's number in the equations.
-pub data Problem {
-  unknowns: Map<Text, Int>,
-  lesson_counts: Map<Text, Int>,
-  equations: List<Equation>,
+pub type Problem {
+  pub readonly unknowns: Map<Text, Int> = Map(),
+  pub readonly lesson_counts: Map<Text, Int> = Map(),
+  pub readonly equations: List<Equation> = [],
 }
+  claim is_numbered(@unknowns)
 
 // The colorants are numbered from 0, so no two share a number.
 spec fn is_numbered(unknowns: Map<Text, Int>) -> Bool {
@@ -34,31 +35,38 @@ spec fn is_dose(term: Term, colorant: Str, lesson: Lesson, unknowns: Map<Text, I
     and identical(term.amount, F64(milligrams) / F64(lesson.paint.units))
 }
 
+spec fn is_equation_of(equation: Equation, lesson: Lesson, unknowns: Map<Text, Int>) -> Bool {
+  identical(equation.change, lesson.change) and are_doses(equation.terms, lesson, unknowns)
+}
+
 pub fn Problem.new(taught: [Lesson]) -> Problem {
-  // Each lesson in which something was added gives one equation, with its own change and doses.
-  spec tinted = taught.filter(lesson => not lesson.additions.is_empty())
-  claim is_numbered(result.unknowns) and result.equations.size == tinted.size
+  // Each lesson gives one equation, with its own change and doses.
+  claim result.equations.size == taught.size
   claim every i, equation in result.equations {
-    identical(equation.change, tinted[i].change)
-      and are_doses(equation.terms, tinted[i], result.unknowns)
+    is_equation_of(equation, taught[i], result.unknowns)
   }
 
-  var unknowns = Map<Text, Int>(), lesson_counts = Map<Text, Int>()
-  var equations = List<Equation>()
+  var problem = Problem {}
   for at, lesson in taught {
-    spec done = taught[..at].filter(each => not each.additions.is_empty())
-
-    invariant is_numbered(unknowns) and equations.size == done.size
-    invariant every i, equation in equations {
-      identical(equation.change, done[i].change) and are_doses(equation.terms, done[i], unknowns)
+    invariant problem.equations.size == at
+    invariant every i, equation in problem.equations {
+      is_equation_of(equation, taught[i], problem.unknowns)
     }
 
-    if lesson.additions.is_empty() { continue }
-    terms = terms_of(lesson, edit unknowns, edit lesson_counts)
-    equations.push(Equation { terms, change: lesson.change })
+    _ = problem.add(lesson)
   }
 
-  Problem { unknowns, lesson_counts, equations }
+  problem
+}
+
+// Returns the number of the lesson's equation.
+pub fn Problem.add(edit self, lesson: Lesson) -> Int {
+  claim result == (old @equations).size and @equations.size == result + 1
+  claim is_equation_of(@equations[result], lesson, @unknowns)
+
+  terms = terms_of(lesson, edit @unknowns, edit @lesson_counts)
+  @equations.push(Equation { terms, change: lesson.change })
+  @equations.size - 1
 }
 
 fn terms_of(

@@ -8,7 +8,6 @@ test "a colorant's shots make one dose, and it keeps its number from lesson to l
       paint: 100,
       change: first,
     },
-    Lesson { additions: [], paint: 100, change: lab(0.1, 0.0, 0.0) },
     Lesson { additions: [add(1, "blue", 5)], paint: 2.5, change: second },
   ])
 

@@ -21,3 +21,12 @@ test "lessons run from each trusted sample to the next, and a shot at a draw goe
     Lesson { additions: shots[3..4], paint: 100, change: lab(-3.0, 0.0, 1.0) },
   ]
 }
+
+test "a sample of the same paint again is a repeat, and teaches nothing" {
+  shots = [add(20, "red", 2)]
+  batch = batch_of(shots, [draw(10), draw(20, lab(50.5, 0.0, 0.0)), draw(40), draw(50)])
+  lesson = Lesson { additions: shots, paint: 100, change: lab(-0.5, 0.0, 0.0) }
+  expect find_intervals(batch)
+    == [:repeat(lab(0.5, 0.0, 0.0)), :lesson(lesson), :repeat(lab(0.0, 0.0, 0.0))]
+  expect find(batch) == [lesson]
+}

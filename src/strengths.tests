@@ -51,12 +51,11 @@ test "a lesson's colorants add up, and a change in another direction doesn't cou
 test "a lesson is left out if a colorant is unknown, or nothing was expected of it" {
   shots: List<List<Addition>> = [
     [add(1, "black", 100), add(2, "pink", 1)],
-    [],
     [add(1, "black", 100), add(2, "white", 100)],
     [add(1, "navy", 35), add(2, "white", 28), add(3, "yellow", 21)],
   ]
 
-  left_out = lesson(shots[each(0..4)], lab(1.0, 1.0, 1.0).times(each(-9.0, 9.0)))
+  left_out = lesson(shots[each(0..3)], lab(1.0, 1.0, 1.0).times(each(-9.0, 9.0)))
   expect strength_of([]) == "none" and strength_of([left_out]) == "none"
   expect strength_of([left_out, darkened(100, 2.0)]) == "2.000"
 }

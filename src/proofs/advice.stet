@@ -21,3 +21,11 @@ proof fn last_two_give_the_gap(batch: Batch) {
     )
   }
 }
+
+proof fn last_interval_gives_the_gap(batch: Batch) {
+  claim if lessons.intervals_of(batch).last() is some(:repeat(gap)) {
+    identical(repeat_gap(batch), some(gap))
+  } else {
+    repeat_gap(batch) is none
+  }
+}

@@ -39,7 +39,7 @@ proof fn lessons_join_up(batch: Batch, samples: [Sample]) {
     every i in 0..j { samples[i].drawn < samples[j].drawn }
   }
 
-  claim lessons_along(batch, samples).flat_map(lesson => lesson.additions)
+  claim lessons_in(intervals_along(batch, samples)).flat_map(lesson => lesson.additions)
     == added_between(batch, samples[0].drawn, samples[samples.size - 1].drawn)
 
   last = samples.size - 1
@@ -50,7 +50,7 @@ proof fn lessons_join_up(batch: Batch, samples: [Sample]) {
 }
 
 pub proof fn additions_make_a_lesson(batch: Batch) {
-  claim has_lesson(batch) == taught_by(batch).any(lesson => not lesson.additions.is_empty())
+  claim has_lesson(batch) == not taught_by(batch).is_empty()
 
   if trusted_samples(batch).size > 0 { lessons_join_up(batch, trusted_samples(batch)) }
 }
@@ -79,7 +79,7 @@ proof fn same_readings_teach_alike(
 ) {
   require batch.additions == other.additions, batch.ticket.paint == other.ticket.paint
   require read_alike(samples, others)
-  claim identical(lessons_along(batch, samples), lessons_along(other, others))
+  claim identical(intervals_along(batch, samples), intervals_along(other, others))
 
   last = samples.size - 1
   if last > 0 {
@@ -89,7 +89,7 @@ proof fn same_readings_teach_alike(
 
 pub proof fn teach_alike(batch: Batch, other: Batch) {
   require agree_when_stirred(batch, other)
-  claim identical(taught_by(batch), taught_by(other))
+  claim identical(intervals_of(batch), intervals_of(other))
   claim identical(trusted_readings(batch), trusted_readings(other))
 
   same_samples_are_trusted(batch, other, batch.samples.size)
