@@ -51,7 +51,7 @@ test "an undo points against a colorant that was too much in the round that it n
   var rng = random.new(seed)
   for _ in 0..100 {
     marks = judged(clumsy_batch(edit rng))
-    for undo in marks.filter_map(verdict => verdict.repair).flat_map(repair => repair.undoing) {
+    for undo in marks.filter_map(verdict => verdict.repair).flat_map(repair => repair.undos) {
       too_much = marks[undo.overshoot_round].overshoots.map(each => each.push.colorant)
       expect too_much.any(colorant => effect_of(colorant).dot(effect_of(undo.push.colorant)) < 0.0)
     }
@@ -70,7 +70,7 @@ fn marks_in(batch: Batch) -> List<Text> {
     }
 
     repair = verdict.repair else continue
-    undos = repair.undoing.map(undo => {
+    undos = repair.undos.map(undo => {
       (undo.push.colorant, history[undo.overshoot_round].additions[0].at)
     })
 

@@ -1,5 +1,5 @@
 // Follows a batch from an overshoot until it's mended, beside the batch that it would have been
-// without the excess and without the additions that only undid it.
+// without the excess and without the additions that only mended it.
 import ./batches { Ticket }
 import ./color { Color, no_change }
 import ./overshoots { Overshoot, Push, total_change, total_excess }
@@ -7,9 +7,6 @@ import ./overshoots { Overshoot, Push, total_change, total_excess }
 // What's left in the paint of one colorant's excess, and the position of the latest round that
 // overshot with it.
 pub data Excess { colorant: Text, round: Int, change: Color }
-
-// A push that only worked against the overshoot of the round at `overshoot_round`.
-pub data Undo { push: Push, overshoot_round: Int }
 
 // `miss` is the real batch's, and `miss_without` is the other batch's.
 pub data Detour { excesses: List<Excess>, miss: Color, miss_without: Color }
@@ -49,23 +46,24 @@ fn helps(ticket: Ticket, push: Push, miss: Color) -> Bool {
   shrinks(ticket, push, miss) or best_correction(push, miss).length() > ticket.tolerance / 2.0
 }
 
-// A push only undoes the overshoot if it works against the excess, and the batch would have had no
-// use for it otherwise.
-fn Detour.is_only_undone_by(self, ticket: Ticket, push: Push) -> Bool {
+// A push is mending if it works against what the detour has left in the paint, and the batch would
+// have had no use for it otherwise. That includes taking back earlier mending that went too far.
+fn Detour.is_mended_by(self, ticket: Ticket, push: Push) -> Bool {
   is_opposed = shrinks(ticket, push, @excess())
     or @excesses.any(excess => shrinks(ticket, push, excess.change))
   is_wanted_anyway = not @would_have_passed(ticket) and helps(ticket, push, @miss_without)
   is_opposed and helps(ticket, push, @miss) and not is_wanted_anyway
 }
 
-// Each undo is put down to the excess that it works against most. If mending has gone too far, it
-// may work against none of them, so the caller has to check that.
-pub fn Detour.undos_among(self, ticket: Ticket, pushes: [Push]) -> List<Undo> {
-  pushes.filter(push => @is_only_undone_by(ticket, push)).map(push => {
-    opposed = @excesses.min_by(excess => excess.change.dot(push.change))
-      else panic("a detour begins with an overshoot")
-    Undo { push, overshoot_round: opposed.round }
-  })
+pub fn Detour.mending_among(self, ticket: Ticket, pushes: [Push]) -> List<Push> {
+  pushes.filter(push => @is_mended_by(ticket, push))
+}
+
+// Mending is put down to the round of the excess that it works against most.
+pub fn Detour.round_mended_by(self, push: Push) -> Int {
+  opposed = @excesses.min_by(excess => excess.change.dot(push.change))
+    else panic("a detour begins with an overshoot")
+  opposed.round
 }
 
 // Follows both batches to a new reading of the same paint, or returns none if that ends the detour.
@@ -97,12 +95,12 @@ pub fn Detour.advance(
   }
 
   earlier_excess = @excess()
-  undoing = pushes.filter(push => @is_only_undone_by(ticket, push))
+  mending = @mending_among(ticket, pushes)
   is_skipped = @would_have_passed(ticket)
   shared_change = if is_skipped {
     no_change
   } else {
-    miss.minus(@miss).minus(total_change(undoing))
+    miss.minus(@miss).minus(total_change(mending))
   }
 
   @miss_without = @miss_without.plus(shared_change)
@@ -116,7 +114,7 @@ pub fn Detour.advance(
   // taken away, so the real miss has to bear the blame out.
   found = overshoots.confirm(ticket, suspected, miss)
   if not is_skipped {
-    shared = found.filter(each => not undoing.any(push => push.colorant == each.push.colorant))
+    shared = found.filter(each => not mending.any(push => push.colorant == each.push.colorant))
     @miss_without = @miss_without.minus(total_excess(shared))
   }
 

@@ -145,7 +145,7 @@ fn true_marks(plan: Plan, rounds: [List<Shot>]) -> List<Marks> {
 fn marks_in(review: Review) -> List<Marks> {
   List.filled_by(review.rounds.size, i => {
     verdict = review.verdicts[i]
-    undos = verdict.repair?.undoing else []
+    undos = verdict.repair?.undos else []
     Marks {
       overshot: verdict.overshoots.map(each => each.push.colorant).sorted(),
       undoing: undos

@@ -406,12 +406,12 @@ test "despite noisy readings, just the careless batches overshoot, undo it and l
   for batch, review in plant.read().0 {
     overshot =
       review.verdicts.map(each => each.overshoots.map(over => over.push.colorant).join("+"))
-    undoing = review.verdicts.filter_map(each => each.repair).flat_map(repair => repair.undoing)
+    undos = review.verdicts.filter_map(each => each.repair).flat_map(repair => repair.undos)
     if batch % 2 == 1 {
       expect overshot == ["", "", "black", ""]
-      expect undoing.map(undo => undo.push.colorant) == ["white"] and review.time_lost() == 1h
+      expect undos.map(undo => undo.push.colorant) == ["white"] and review.time_lost() == 1h
     } else {
-      expect overshot == ["", "", ""] and undoing.is_empty() and review.time_lost() == 0s
+      expect overshot == ["", "", ""] and undos.is_empty() and review.time_lost() == 0s
     }
   }
 }

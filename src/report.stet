@@ -111,7 +111,7 @@ fn summary_row(review: Review) -> List<Text> {
     review.rounds.size,
     review.rounds.count(round => round.is_premature()),
     review.verdicts.count(verdict => not verdict.overshoots.is_empty()),
-    review.verdicts.count(verdict => verdict.repair is some(repair) and repair.undoing.size > 0),
+    review.verdicts.count(verdict => verdict.repair is some(repair) and repair.undos.size > 0),
     review.losses.count(loss => loss is not none),
   ]
 

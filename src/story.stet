@@ -83,7 +83,7 @@ fn findings(round: Round, verdict: Verdict, learned: Effects) -> List<Text> {
   }
 
   if verdict.repair is some(repair) {
-    for undo in repair.undoing {
+    for undo in repair.undos {
       added = "the {grams_text(undo.push.grams)} of {undo.push.colorant}"
       lines.push("UNDO: {added} only worked against round {undo.overshoot_round + 1}'s overshoot")
     }

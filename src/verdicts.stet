@@ -1,14 +1,18 @@
 // Judges each round of a batch by the colorants' effects.
 import ./batches { Ticket, by_colorant }
 import ./color { Color }
-import ./detours { Detour, Undo }
+import ./detours { Detour }
 import ./effects { Effects }
 import ./overshoots { Overshoot, Push, pushes_of, total_change }
 import ./rounds { Round }
 
-// The colorants of a round that only undid an earlier overshoot. `is_whole_round` says that had the
-// batch not overshot, nothing would have been added in this round.
-pub data Repair { undoing: List<Undo>, is_whole_round: Bool }
+// Mending that points against a colorant that was too much in the round at `overshoot_round`.
+pub type Undo { pub readonly push: Push, pub readonly overshoot_round: Int }
+
+// What a round owes to an earlier overshoot. `is_whole_round` says that had the batch not overshot,
+// nothing would have been added in this round. That can be so with no undo, as when the round only
+// takes back mending that went too far.
+pub data Repair { undos: List<Undo>, is_whole_round: Bool }
 
 // `miss` is how far from the target the round left the paint, once well stirred, if that's known.
 pub data Verdict { miss: Color?, overshoots: List<Overshoot>, repair: Repair? }
@@ -46,7 +50,7 @@ pub fn judge(ticket: Ticket, history: [Round], learned: Effects) -> List<Verdict
   // one.
   claim every i, verdict in result {
     if verdict.repair is some(repair) {
-      (any k in 0..i { has_overshot(result, k) }) and every undo in repair.undoing {
+      (any k in 0..i { has_overshot(result, k) }) and every undo in repair.undos {
         undo.overshoot_round < i and has_overshot(result, undo.overshoot_round)
       }
     }
@@ -56,7 +60,7 @@ pub fn judge(ticket: Ticket, history: [Round], learned: Effects) -> List<Verdict
   // names.
   claim every verdict in result {
     if verdict.repair is some(repair) {
-      every undo in repair.undoing { opposes_its_overshoot(undo, result) }
+      every undo in repair.undos { opposes_its_overshoot(undo, result) }
     }
   }
 
@@ -105,17 +109,20 @@ fn repair_in(
   earlier: [Verdict],
 ) -> Repair? {
   if round.additions.is_empty() { return none }
-  mending = detour.undos_among(ticket, pushes)
+  mending = detour.mending_among(ticket, pushes)
+  undos = mending.filter_map(push => undo_by(push, detour, earlier))
   is_whole_round =
     detour.would_have_passed(ticket) or mending.size == by_colorant(round.additions).size
+  if undos.is_empty() and not is_whole_round { return none }
+  Repair { undos, is_whole_round }
+}
 
-  // Taking back mending that went too far is still time spent on the overshoot, but it's no undo.
-  undoing = mending.filter(undo => {
-    earlier[undo.overshoot_round].overshoots.any(each => each.push.change.opposes(undo.push.change))
-  })
-
-  if undoing.is_empty() and not is_whole_round { return none }
-  Repair { undoing, is_whole_round }
+// Returns none for mending that only takes back other mending.
+fn undo_by(mending: Push, detour: Detour, earlier: [Verdict]) -> Undo? {
+  overshoot_round = detour.round_mended_by(mending)
+  too_much = earlier[overshoot_round].overshoots
+  if not too_much.any(each => each.push.change.opposes(mending.change)) { return none }
+  Undo { push: mending, overshoot_round }
 }
 
 spec fn keeps_readings(misses: [Color?], ticket: Ticket, history: [Round]) -> Bool {

@@ -15,7 +15,7 @@ fn marks(additions: [Addition], samples: [Sample]) -> List<Text> {
       verdict.overshoots.map(each => "{each.push.colorant} {(each.share * 100.0).round()}% over")
     var undone = List<Text>()
     if verdict.repair is some(repair) {
-      undone = repair.undoing.map(undo => "{undo.push.colorant} undoes {undo.overshoot_round}")
+      undone = repair.undos.map(undo => "{undo.push.colorant} undoes {undo.overshoot_round}")
       if repair.is_whole_round { undone.push("repair") }
     }
 
