@@ -11,7 +11,33 @@ pub data Excess { colorant: Text, round: Int, change: Color }
 // `miss` is the real batch's, and `miss_without` is the other batch's.
 pub data Detour { excesses: List<Excess>, miss: Color, miss_without: Color }
 
-pub fn Detour.begin(round: Int, miss: Color, found: [Overshoot]) -> Detour {
+// Follows a batch through the round at position `round`, and returns that round's own overshoots
+// and the detour that the batch is on afterward. `settled_miss` is how the round left the paint, if
+// that's known. A round can be tinted and have no pushes, if its colorants' effects are unknown.
+pub fn follow(
+  before: Detour?,
+  ticket: Ticket,
+  round: Int,
+  is_tinted: Bool,
+  pushes: [Push],
+  settled_miss: Color?,
+) -> (List<Overshoot>, Detour?) {
+  // Nothing later is blamed on an overshoot once the color is unknown, or the batch has passed.
+  miss = settled_miss else return ([], none)
+  if ticket.allows(miss) { return ([], none) }
+
+  (found, continued) = match before {
+    none => (overshoots.find(ticket, pushes, miss), none)
+    some(detour) if is_tinted => detour.advance(ticket, round, pushes, miss)
+    some(detour) => ([], detour.reread(ticket, miss))
+  }
+
+  after = continued else Detour.begin(round, miss, found)
+  (found, after)
+}
+
+fn Detour.begin(round: Int, miss: Color, found: [Overshoot]) -> Detour? {
+  if found.is_empty() { return none }
   excesses = with_overshoots([], round, found)
   Detour { excesses, miss, miss_without: miss.minus(total_excess(found)) }
 }
@@ -68,59 +94,71 @@ pub fn Detour.round_mended_by(self, push: Push) -> Int {
 
 // Follows both batches to a new reading of the same paint, or returns none if that ends the detour.
 // Nothing was mended, so it only ends if the reading itself makes the difference.
-pub fn Detour.reread(self, ticket: Ticket, miss: Color) -> Detour? {
+fn Detour.reread(self, ticket: Ticket, miss: Color) -> Detour? {
   claim if result is some(moved) { identical(moved.excesses, @excesses) }
 
   moved = Detour { ..self, miss, miss_without: @miss_without.plus(miss.minus(@miss)) }
-  is_ended = ticket.allows(miss) or (moved.is_over(ticket) and not @is_over(ticket))
-  if is_ended { none } else { moved }
+  if moved.is_over(ticket) and not @is_over(ticket) { none } else { moved }
 }
 
-// Follows both batches through a round of tinting that left the real one at `miss`, and returns the
-// round's own overshoots. What's left of the earlier excess isn't blamed on this round.
-pub fn Detour.advance(
-  edit self,
+// Follows both batches through a round of tinting that left the real one at `miss`. Returns the
+// round's own overshoots, and the detour unless it's over.
+fn Detour.advance(
+  self,
   ticket: Ticket,
   round: Int,
   pushes: [Push],
   miss: Color,
-) -> List<Overshoot> {
+) -> (List<Overshoot>, Detour?) {
   // This round's overshoots are put down to it, and every other excess keeps its round.
-  claim every excess in @excesses {
-    if result.any(each => each.push.colorant == excess.colorant) {
-      excess.round == round
-    } else {
-      (old @excesses).any(was => was.colorant == excess.colorant and was.round == excess.round)
+  claim if result is (found, some(moved)) {
+    every excess in moved.excesses {
+      if found.any(each => each.push.colorant == excess.colorant) {
+        excess.round == round
+      } else {
+        @excesses.any(was => was.colorant == excess.colorant and was.round == excess.round)
+      }
     }
   }
 
-  earlier_excess = @excess()
   mending = @mending_among(ticket, pushes)
-  is_skipped = @would_have_passed(ticket)
-  shared_change = if is_skipped {
-    no_change
-  } else {
-    miss.minus(@miss).minus(total_change(mending))
-  }
+  found = @own_overshoots(ticket, pushes, mending, miss)
+  miss_without = @miss_without_after(ticket, mending, found, miss)
+  left = parts_left(ticket, @excesses, miss.minus(miss_without).minus(total_excess(found)))
+  moved = Detour { excesses: with_overshoots(left, round, found), miss, miss_without }
+  (found, if moved.is_over(ticket) { none } else { moved })
+}
 
-  @miss_without = @miss_without.plus(shared_change)
-  @miss = miss
-  if ticket.allows(miss) { return [] }
-
-  inherited = part_along(@excess(), earlier_excess)
+// Finds a round's overshoots, without blaming it for what's left of the earlier excess.
+fn Detour.own_overshoots(
+  self,
+  ticket: Ticket,
+  pushes: [Push],
+  mending: [Push],
+  miss: Color,
+) -> List<Overshoot> {
+  difference = miss.minus(@miss_without_after(ticket, mending, [], miss))
+  inherited = part_along(difference, @excess())
   suspected = overshoots.find(ticket, pushes, miss.minus(inherited))
 
   // A push that undid just one part of the excess seems to have gone too far once `inherited` is
   // taken away, so the real miss has to bear the blame out.
-  found = overshoots.confirm(ticket, suspected, miss)
-  if not is_skipped {
-    shared = found.filter(each => not mending.any(push => push.colorant == each.push.colorant))
-    @miss_without = @miss_without.minus(total_excess(shared))
-  }
+  overshoots.confirm(ticket, suspected, miss)
+}
 
-  left = parts_left(ticket, @excesses, @excess().minus(total_excess(found)))
-  @excesses = with_overshoots(left, round, found)
-  found
+// Moves the other batch through a round that took the real one to `miss`. It gets the same change,
+// less the mending and the other colorants' excess, or nothing if it would have passed already.
+fn Detour.miss_without_after(
+  self,
+  ticket: Ticket,
+  mending: [Push],
+  found: [Overshoot],
+  miss: Color,
+) -> Color {
+  if @would_have_passed(ticket) { return @miss_without }
+  change = miss.minus(@miss).minus(total_change(mending))
+  others = found.filter(each => not mending.any(push => push.colorant == each.push.colorant))
+  @miss_without.plus(change).minus(total_excess(others))
 }
 
 // Cuts the excesses down to the parts that best account for `whole`.
@@ -137,8 +175,7 @@ fn part_along(color: Color, whole: Color) -> Color {
   whole.times((color.dot(whole) / whole.dot(whole)).clamp(0.0, 1.0))
 }
 
-// A detour is over when the batch passes, or when what's still wrong with it isn't the excess.
-pub fn Detour.is_over(self, ticket: Ticket) -> Bool {
-  if ticket.allows(@miss) { return true }
+// A detour is over when what's still wrong with the batch isn't the excess.
+fn Detour.is_over(self, ticket: Ticket) -> Bool {
   not @would_have_passed(ticket) and part_along(@miss, @excess()).length() <= ticket.tolerance / 2.0
 }

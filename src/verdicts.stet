@@ -79,22 +79,9 @@ pub fn judge(ticket: Ticket, history: [Round], learned: Effects) -> List<Verdict
       none
     }
 
-    var found = List<Overshoot>()
-    if miss is some(after) {
-      if round.additions.is_empty() {
-        detour = detour?.reread(ticket, after)
-      } else if edit detour is some(open) {
-        found = open.advance(ticket, i, pushes, after)
-        if open.is_over(ticket) { detour = none }
-      } else {
-        found = overshoots.find(ticket, pushes, after)
-      }
-
-      if detour is none and not found.is_empty() { detour = Detour.begin(i, after, found) }
-    } else {
-      detour = none  // The color is unknown from here, so nothing later is blamed on the overshoot.
-    }
-
+    is_tinted = not round.additions.is_empty()
+    (found, next) = detours.follow(detour, ticket, i, is_tinted, pushes, miss)
+    detour = next
     verdicts.push(Verdict { miss, overshoots: found, repair })
   }
 
