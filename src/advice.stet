@@ -5,7 +5,7 @@ import ./color { Color }
 import ./effects { Effects }
 import ./lessons { Interval }
 import ./mixers
-import ./mixes { Mix, Share }
+import ./mixes { Mix, Need, Share }
 import ./rounds { is_stirred_in }
 import ./sampling { Sampling }
 import ./strengths
@@ -51,7 +51,7 @@ spec fn is_founded(step: Step, batch: Batch, has_check: Bool, learned: Effects) 
     :unload(miss) => is_believed and identical(miss, ticket.miss(color)) and ticket.allows(miss)
     :add(mix, strength) => is_believed
       and not ticket.allows(ticket.miss(color))
-      and mixes.is_usable(mix, ticket, ticket.miss(color), learned, strength else 1.0)
+      and mixes.is_usable(mix, Need { ticket, miss: ticket.miss(color), learned, strength })
     :out_of_reach => is_believed and not ticket.allows(ticket.miss(color))
   }
 }
@@ -172,10 +172,10 @@ spec fn follows_share(
   :add(plain_mix, strength) = plain else return identical(step, plain)
   color = settled_color(batch) else return false
   if lessons.has_lesson(batch) { return plain_mix.share == 100 and identical(step, plain) }
-  (ticket, miss) = (batch.ticket, batch.ticket.miss(color))
+  need = Need { ticket: batch.ticket, miss: batch.ticket.miss(color), learned, strength }
   plain_mix.share == 100
     and step is :add(mix, _)
-    and mixes.is_least_that_passes(mix, plain_mix, share, ticket, miss, learned, strength else 1.0)
+    and mixes.is_least_that_passes(mix, plain_mix, share, need)
 }
 
 // A batch with no lesson gets the least percentage, from the share up, that should pass. Any other
@@ -226,7 +226,8 @@ fn step_from(
   if ticket.allows(miss) { return :unload(miss) }
   taught = lessons.among(intervals)
   strength = strengths.find(ticket, taught, learned)
-  mix = mixes.best(ticket, miss, learned, strength else 1.0) else return :out_of_reach
+  need = Need { ticket, miss, learned, strength }
+  mix = mixes.best(need) else return :out_of_reach
   if not taught.is_empty() { return :add(mix, strength) }
-  :add(mix.held_back(share, ticket, miss, learned, strength else 1.0), strength)
+  :add(mix.held_back(share, need), strength)
 }

@@ -1,7 +1,11 @@
 // Chooses up to three colorants, and their grams, to bring a batch's color to its target.
 import ./batches { Grams, Kilograms, Ticket, dose }
-import ./color { Color }
+import ./color { Color, no_change }
 import ./effects { Effects }
+
+// What a mix has to mend. `miss` is the last sample's, and `strength` is the batch's, if it has
+// one.
+pub data Need { ticket: read Ticket, miss: Color, learned: read Effects, strength: F64? }
 
 pub data Shot { colorant: Text, grams: Grams }
 
@@ -20,16 +24,10 @@ data Tint { colorant: Text, effect: Color }
 // A usable mix. It's wasteful if its colorants mostly cancel each other.
 data Candidate { mix: Mix, is_wasteful: Bool }
 
-// `miss` is the last sample's, and the tints are in order of name.
-type Search {
-  ticket: Ticket,
-  miss: Color,
-  learned: ProofOnly<Effects>,
-  strength: F64,
-  tints: List<Tint>,
-}
+// The tints are in order of name.
+type Search { need: Need, tints: List<Tint> }
   claim every tint in @tints {
-    identical(@learned.of(tint.colorant).map(effect => effect.times(@strength)), some(tint.effect))
+    identical(strong_effect(@need, tint.colorant), some(tint.effect))
   }
 
 const most_grams_per_kilogram = 100
@@ -41,57 +39,75 @@ const most_change_per_miss = 10.0
 // for rounding error.
 const least_volume = 1.0e-9
 
+// A colorant's known effect, times the batch's strength.
+spec fn strong_effect(need: Need, colorant: Str) -> Color? {
+  (try need.learned.of(colorant)).times(need.strength else 1.0)
+}
+
+spec fn are_effects_of(effects: [Color], shots: [Shot], need: Need) -> Bool {
+  effects.size == shots.size and every i, shot in shots {
+    identical(strong_effect(need, shot.colorant), some(effects[i]))
+  }
+}
+
 // The miss that the shots should leave, or none if a colorant's effect isn't known.
-spec fn predicted(
-  miss: Color,
-  shots: [Shot],
-  ticket: Ticket,
-  learned: Effects,
-  strength: F64,
-) -> Color? {
-  last = shots.last() else return miss
-  before = try predicted(miss, shots[..shots.size - 1], ticket, learned, strength)
-  effect = try learned.of(last.colorant)
-  before.plus(effect.times(strength).times(F64(last.grams.units) / F64(ticket.paint.units)))
+spec fn predicted(need: Need, shots: [Shot]) -> Color? {
+  last = shots.last() else return need.miss
+  before = try predicted(need, shots[..shots.size - 1])
+  effect = try strong_effect(need, last.colorant)
+  before.plus(effect.times(F64(last.grams.units) / F64(need.ticket.paint.units)))
 }
 
 // The grams are whole tenths, so printing them rounds nothing.
-pub spec fn is_usable(
-  mix: Mix,
-  ticket: Ticket,
-  miss: Color,
-  learned: Effects,
-  strength: F64,
-) -> Bool {
+pub spec fn is_usable(mix: Mix, need: Need) -> Bool {
   1 <= mix.shots.size <= 3
     and mix.shots.all(shot => shot.grams > 0 and shot.grams.units % 100 == 0)
-    and mix.shots.sum(shot => shot.grams.units) <= 100 * ticket.paint.units
-    and identical(predicted(miss, mix.shots, ticket, learned, strength), some(mix.miss))
-    and ticket.allows(mix.miss)
+    and mix.shots.sum(shot => shot.grams.units) <= 100 * need.ticket.paint.units
+    and identical(predicted(need, mix.shots), some(mix.miss))
+    and need.ticket.allows(mix.miss)
 }
 
-// Returns the usable mix that's preferred to all others, for paint that has this miss.
-pub fn best(ticket: Ticket, miss: Color, learned: Effects, strength: F64) -> Mix? {
-  claim if result is some(mix) {
-    is_usable(mix, ticket, miss, learned, strength) and mix.share == whole
+// Returns what the colorant should do in this batch's paint, if that's known.
+fn Need.effect_of(self, colorant: Str) -> Color? {
+  @learned.of(colorant).map(effect => effect.times(@strength else 1.0))
+}
+
+// Returns the miss that the shots should leave. The caller gives each shot's effect, since looking
+// them up by name would slow the search.
+fn Need.miss_after(self, shots: [Shot], effects: [Color]) -> Color {
+  proved require are_effects_of(effects, shots, self)
+  claim identical(predicted(self, shots), some(result))
+
+  var left = @miss
+  for i, shot in shots {
+    invariant identical(predicted(self, shots[..i]), some(left))
+
+    left = left.plus(effects[i].times(dose(shot.grams, @ticket.paint)))
   }
 
-  tints = learned.colorants.keys().sorted().filter_map(colorant => {
-    Tint { colorant, effect: (try learned.of(colorant)).times(strength) }
-  })
+  left
+}
 
-  search = Search { ticket, miss, learned: proof_only(learned), strength, tints }
+// Returns the usable mix that's preferred to all others.
+pub fn best(need: Need) -> Mix? {
+  claim if result is some(mix) { is_usable(mix, need) and mix.share == whole }
+
+  tints = need.learned.colorants.keys()
+    .sorted()
+    .filter_map(colorant => { Tint { colorant, effect: try need.effect_of(colorant) } })
+
+  search = Search { need, tints }
 
   // Smaller sets come first, and then earlier names, so a later set has to be better to be chosen.
   var chosen: Candidate? = none
   for i in 0..tints.size { search.consider([i], edit chosen) }
-  if chosen is some(found) and found.beats_larger_sets(ticket) { return found.mix }
+  if chosen is some(found) and found.beats_larger_sets(need.ticket) { return found.mix }
 
   for i in 0..tints.size {
     for j in i + 1..tints.size { search.consider([i, j], edit chosen) }
   }
 
-  if chosen is some(found) and found.beats_larger_sets(ticket) { return found.mix }
+  if chosen is some(found) and found.beats_larger_sets(need.ticket) { return found.mix }
 
   for i in 0..tints.size {
     for j in i + 1..tints.size {
@@ -106,88 +122,54 @@ spec fn shots_at(share: Share, mix: Mix) -> List<Shot> {
   mix.shots.map(shot => Shot { ..shot, grams: share_of(shot.grams, share) })
 }
 
-spec fn should_pass(
-  shots: [Shot],
-  ticket: Ticket,
-  miss: Color,
-  learned: Effects,
-  strength: F64,
-) -> Bool {
-  predicted(miss, shots, ticket, learned, strength) is some(left) and ticket.allows(left)
+spec fn should_pass(shots: [Shot], need: Need) -> Bool {
+  predicted(need, shots) is some(left) and need.ticket.allows(left)
 }
 
 // `mix` is the least percentage of `full`, from `share` up, that should pass. It's `full` itself if
 // none below 100 should.
-pub spec fn is_least_that_passes(
-  mix: Mix,
-  full: Mix,
-  share: Share,
-  ticket: Ticket,
-  miss: Color,
-  learned: Effects,
-  strength: F64,
-) -> Bool {
+pub spec fn is_least_that_passes(mix: Mix, full: Mix, share: Share, need: Need) -> Bool {
   share <= mix.share
-    and is_usable(mix, ticket, miss, learned, strength)
+    and is_usable(mix, need)
     and (if mix.share == 100 {
       identical(mix, full)
     } else {
       mix.shots == shots_at(mix.share, full)
     })
     and every less: Share {
-      if share <= less < mix.share {
-        not should_pass(shots_at(less, full), ticket, miss, learned, strength)
-      }
+      if share <= less < mix.share { not should_pass(shots_at(less, full), need) }
     }
 }
 
-// Returns as little of a usable mix as is predicted to pass, but no less than `share`. `miss` is
-// the last sample's.
-pub fn Mix.held_back(
-  self,
-  share: Share,
-  ticket: Ticket,
-  miss: Color,
-  learned: Effects,
-  strength: F64,
-) -> Mix {
-  proved require is_usable(self, ticket, miss, learned, strength) and @share == whole
-  claim is_least_that_passes(result, self, share, ticket, miss, learned, strength)
+// Returns as little of a usable mix as is predicted to pass, but no less than `share`.
+pub fn Mix.held_back(self, share: Share, need: Need) -> Mix {
+  proved require is_usable(self, need) and @share == whole
+  claim is_least_that_passes(result, self, share, need)
+
+  if share == whole { return self }
+  effects = @shots.map(shot => {
+    need.effect_of(shot.colorant) else panic("a usable mix has only known colorants")
+  })
 
   for percent in share..whole {
-    if @at_share(Share(percent), ticket, miss, learned, strength) is some(mix) { return mix }
+    if @at_share(Share(percent), need, effects) is some(mix) { return mix }
   }
 
   self
 }
 
 // Returns just this share of a usable mix, or none if so little isn't predicted to pass.
-fn Mix.at_share(
-  self,
-  share: Share,
-  ticket: Ticket,
-  miss: Color,
-  learned: Effects,
-  strength: F64,
-) -> Mix? {
-  proved require is_usable(self, ticket, miss, learned, strength)
-  claim (result is not none) == should_pass(shots_at(share, self), ticket, miss, learned, strength)
+fn Mix.at_share(self, share: Share, need: Need, effects: [Color]) -> Mix? {
+  proved require are_effects_of(effects, @shots, need)
+  proved require is_usable(self, need)
+  claim (result is not none) == should_pass(shots_at(share, self), need)
   claim if result is some(mix) {
-    mix.share == share
-      and mix.shots == shots_at(share, self)
-      and is_usable(mix, ticket, miss, learned, strength)
+    mix.share == share and mix.shots == shots_at(share, self) and is_usable(mix, need)
   }
 
   shots = @shots.map(shot => Shot { ..shot, grams: share_of(shot.grams, share) })
-  var left = miss
-  for i, shot in shots {
-    invariant identical(predicted(miss, shots[..i], ticket, learned, strength), some(left))
-
-    effect = learned.of(shot.colorant) else panic("a usable mix has only known colorants")
-    left = left.plus(effect.times(strength).times(dose(shot.grams, ticket.paint)))
-  }
-
-  if ticket.allows(left) { Mix { shots, miss: left, share } } else { none }
+  left = need.miss_after(shots, effects)
+  if need.ticket.allows(left) { Mix { shots, miss: left, share } } else { none }
 }
 
 // Rounds to the nearest 0.1 g. A tie goes up, so even half of 0.1 g isn't 0.
@@ -206,12 +188,10 @@ fn share_of(grams: Grams, share: Share) -> Grams {
 fn Search.consider(self, set: [Int], edit chosen: Candidate?) {
   require 1 <= set.size <= 3
   claim identical(chosen, old chosen)
-    or (chosen is some(found)
-      and is_usable(found.mix, @ticket, @miss, @learned, @strength)
-      and found.mix.share == whole)
+    or (chosen is some(found) and is_usable(found.mix, @need) and found.mix.share == whole)
 
   candidate = @candidate(set) else return
-  if chosen is some(rival) and rival.rank(@ticket) <= candidate.rank(@ticket) { return }
+  if chosen is some(rival) and rival.rank(@need.ticket) <= candidate.rank(@need.ticket) { return }
   chosen = candidate
 }
 
@@ -228,32 +208,36 @@ fn milligrams_in(shots: [Shot]) -> i128 { shots.sum(shot => i128(shot.grams.unit
 
 fn Search.candidate(self, set: [Int]) -> Candidate? {
   require 1 <= set.size <= 3
-  claim if result is some(found) {
-    is_usable(found.mix, @ticket, @miss, @learned, @strength) and found.mix.share == whole
-  }
+  claim if result is some(found) { is_usable(found.mix, @need) and found.mix.share == whole }
 
-  doses = try best_doses(@miss, @tints, set)
+  doses = try best_doses(@need.miss, @tints, set)
   if doses[..set.size].any(each => each <= 0.0) { return none }
 
-  var shots = List<Shot>(), miss = @miss, changes_alone = 0.0
+  paint = @need.ticket.paint
+  var shots = List<Shot>(), effects = [no_change; 3]
   for i, position in set {
-    invariant identical(predicted(@miss, shots, @ticket, @learned, @strength), some(miss))
-
     tint = @tints[position]
-    grams = try rounded_grams(doses[i], @ticket.paint)
+    grams = try rounded_grams(doses[i], paint)
     if grams <= 0 { return none }
     shots.push(Shot { colorant: tint.colorant, grams })
-    change = tint.effect.times(dose(grams, @ticket.paint))
-    miss = miss.plus(change)
-    changes_alone += change.length()
+    effects[i] = tint.effect
   }
 
-  is_too_much = milligrams_in(shots) > i128(@ticket.paint.units) * most_grams_per_kilogram
-  if is_too_much or not @ticket.allows(miss) { return none }
+  miss = @need.miss_after(shots, effects[..set.size])
+  if not @need.ticket.allows(miss) { return none }
+  if milligrams_in(shots) > i128(paint.units) * most_grams_per_kilogram { return none }
+  is_wasteful = @is_wasteful(shots, effects[..set.size])
+  Candidate { mix: Mix { shots, miss }, is_wasteful }
+}
+
+fn Search.is_wasteful(self, shots: [Shot], effects: [Color]) -> Bool {
+  var changes_alone = 0.0
+  for i, shot in shots {
+    changes_alone += effects[i].times(dose(shot.grams, @need.ticket.paint)).length()
+  }
 
   // The margin keeps rounding from deciding a total that's really at the limit.
-  is_wasteful = changes_alone > most_change_per_miss * @miss.length() * (1.0 + 1.0e-9)
-  Candidate { mix: Mix { shots, miss }, is_wasteful }
+  changes_alone > most_change_per_miss * @need.miss.length() * (1.0 + 1.0e-9)
 }
 
 // Rounds to the nearest 0.1 g. The margin keeps floating point from deciding a tie, which goes up.

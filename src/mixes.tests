@@ -8,8 +8,9 @@ fn shots_text(mix: Mix?) -> Text {
 }
 
 // The batch has 100 kg of paint, and a tolerance of 1.
-fn mix_for(miss: Color, learned: Effects = palette(), strength: F64 = 1.0) -> Text {
-  shots_text(best(batch_of([], []).ticket, miss, learned, strength))
+fn mix_for(miss: Color, learned: Effects = palette(), strength: F64? = none) -> Text {
+  ticket = batch_of([], []).ticket
+  shots_text(best(Need { ticket, miss, learned, strength }))
 }
 
 test "a mix has as many colorants as it needs, in order of name" {
@@ -161,8 +162,9 @@ test "kilograms of colorants that cancel aren't advised if less will pass" {
 
 fn held_back_for(miss: Color, share: Share, learned: Effects = palette()) -> Mix {
   ticket = batch_of([], []).ticket
-  mix = best(ticket, miss, learned, 1.0) else panic("the miss is in reach")
-  mix.held_back(share, ticket, miss, learned, 1.0)
+  need = Need { ticket, miss, learned, strength: none }
+  mix = best(need) else panic("the miss is in reach")
+  mix.held_back(share, need)
 }
 
 test "a share is taken of each amount, and the color is predicted from what's left" {
@@ -298,10 +300,10 @@ fn Model.compare(self, strength: F64, share: Share) {
     ("c{i}", color_of(@effects[i]).times(1.0 / strength))
   }))
 
-  miss = color_of(@miss).times(0.1)
-  mix = best(ticket, miss, learned, strength)
+  need = Need { ticket, miss: color_of(@miss).times(0.1), learned, strength }
+  mix = best(need)
   expect share_text(mix) == @best()
-  expect share_text(mix?.held_back(share, ticket, miss, learned, strength)) == @best(share)
+  expect share_text(mix?.held_back(share, need)) == @best(share)
 }
 
 // Small whole effects often tie, or lie in one plane.
