@@ -3,7 +3,9 @@ import ./batches { Batch, Ticket }
 import ./checks { Check }
 import ./color { Color }
 import ./effects { Effects }
+import ./holding_back
 import ./lessons { Interval }
+import ./mix_search
 import ./mixers
 import ./mixes { Mix, Need, Share }
 import ./rounds { is_stirred_in }
@@ -175,7 +177,7 @@ spec fn follows_share(
   need = Need { ticket: batch.ticket, miss: batch.ticket.miss(color), learned, strength }
   plain_mix.share == 100
     and step is :add(mix, _)
-    and mixes.is_least_that_passes(mix, plain_mix, share, need)
+    and holding_back.is_least_that_passes(mix, plain_mix, share, need)
 }
 
 // A batch with no lesson gets the least percentage, from the share up, that should pass. Any other
@@ -227,7 +229,7 @@ fn step_from(
   taught = lessons.among(intervals)
   strength = strengths.find(ticket, taught, learned)
   need = Need { ticket, miss, learned, strength }
-  mix = mixes.best(need) else return :out_of_reach
+  mix = mix_search.best(need) else return :out_of_reach
   if not taught.is_empty() { return :add(mix, strength) }
-  :add(mix.held_back(share, need), strength)
+  :add(holding_back.held_back(mix, share, need), strength)
 }

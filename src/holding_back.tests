@@ -1,4 +1,47 @@
+import ./effects { Effects }
+import ./fixtures { batch_of, knowing, lab, palette }
 import ./log_book { LogBook, example_with, five_known_colorants }
+import ./mix_search
+
+fn held_back_for(miss: Color, share: Share, learned: Effects = palette()) -> Mix {
+  ticket = batch_of([], []).ticket
+  need = Need { ticket, miss, learned, strength: none }
+  mix = mix_search.best(need) else panic("the miss is in reach")
+  held_back(mix, share, need)
+}
+
+test "a share is taken of each amount, and the color is predicted from what's left" {
+  expect held_back_for(lab(-2.0, -3.0, 0.0), 75) == Mix {
+    shots: [Shot { colorant: "red", grams: 225 }, Shot { colorant: "white", grams: 150 }],
+    miss: lab(-0.5, -0.75, 0.0),
+    share: 75,
+  }
+}
+
+test "a share is rounded to the nearest 0.1 g, and halfway goes up" {
+  expect share_of(90.2, 80) == 72.2 and share_of(150.3, 80) == 120.2
+  expect share_of(100.3, 50) == 50.2 and share_of(100.1, 50) == 50.1
+  expect share_of(0.1, each(50, 99)) == 0.1
+  expect share_of(9_223_372_036_854_775.8, 100) == 9_223_372_036_854_775.8
+  expect share_of(9_223_372_036_854_775.8, 50) == 4_611_686_018_427_387.9
+}
+
+test "a share has to be predicted to pass, as it's rounded" {
+  expect held_back_for(lab(5.0, 0.0, 0.0), 80).shots == [Shot { colorant: "black", grams: 400 }]
+  expect held_back_for(lab(5.0, 0.0, 0.0), each(50, 79)) == held_back_for(lab(5.0, 0.0, 0.0), 80)
+
+  // Exactly 80% would fail for both, but 400.08 g is rounded up by enough to pass.
+  expect held_back_for(lab(5.001, 0.0, 0.0), 80).shots == [Shot { colorant: "black", grams: 400.1 }]
+  expect held_back_for(lab(5.004, 0.0, 0.0), 80).shots == [Shot { colorant: "black", grams: 405.3 }]
+}
+
+test "a share goes up as far as 99, and then the mix stays whole" {
+  expect held_back_for(lab(100.0, 0.0, 0.0), 50).share == 99
+
+  black = knowing([("black", lab(-2.0, 0.0, 0.0))])
+  expect held_back_for(lab(101.0, 0.0, 0.0), 50, black)
+    == Mix { shots: [Shot { colorant: "black", grams: 5050 }], miss: lab(0.0, 0.0, 0.0) }
+}
 
 test "a first correction is held back to its share, unless that's 100" {
   var book = five_known_colorants()

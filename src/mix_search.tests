@@ -1,7 +1,9 @@
 import random
-import ./effects { Effect }
+import ./effects { Effect, Effects }
 import ./fixtures { batch_of, knowing, lab, palette }
+import ./holding_back { held_back }
 import ./log_book { LogBook, example_with, five_known_colorants }
+import ./mixes { Share }
 
 fn shots_text(mix: Mix?) -> Text {
   mix.map(found => found.shots.map(shot => "{shot.grams} {shot.colorant}").join(" + ")) else "none"
@@ -160,46 +162,6 @@ test "kilograms of colorants that cancel aren't advised if less will pass" {
   ]
 }
 
-fn held_back_for(miss: Color, share: Share, learned: Effects = palette()) -> Mix {
-  ticket = batch_of([], []).ticket
-  need = Need { ticket, miss, learned, strength: none }
-  mix = best(need) else panic("the miss is in reach")
-  mix.held_back(share, need)
-}
-
-test "a share is taken of each amount, and the color is predicted from what's left" {
-  expect held_back_for(lab(-2.0, -3.0, 0.0), 75) == Mix {
-    shots: [Shot { colorant: "red", grams: 225 }, Shot { colorant: "white", grams: 150 }],
-    miss: lab(-0.5, -0.75, 0.0),
-    share: 75,
-  }
-}
-
-test "a share is rounded to the nearest 0.1 g, and halfway goes up" {
-  expect share_of(90.2, 80) == 72.2 and share_of(150.3, 80) == 120.2
-  expect share_of(100.3, 50) == 50.2 and share_of(100.1, 50) == 50.1
-  expect share_of(0.1, each(50, 99)) == 0.1
-  expect share_of(9_223_372_036_854_775.8, 100) == 9_223_372_036_854_775.8
-  expect share_of(9_223_372_036_854_775.8, 50) == 4_611_686_018_427_387.9
-}
-
-test "a share has to be predicted to pass, as it's rounded" {
-  expect shots_text(held_back_for(lab(5.0, 0.0, 0.0), 80)) == "400.000 black"
-  expect held_back_for(lab(5.0, 0.0, 0.0), each(50, 79)) == held_back_for(lab(5.0, 0.0, 0.0), 80)
-
-  // Exactly 80% would fail for both, but 400.08 g is rounded up by enough to pass.
-  expect shots_text(held_back_for(lab(5.001, 0.0, 0.0), 80)) == "400.100 black"
-  expect shots_text(held_back_for(lab(5.004, 0.0, 0.0), 80)) == "405.300 black"
-}
-
-test "a share goes up as far as 99, and then the mix stays whole" {
-  expect held_back_for(lab(100.0, 0.0, 0.0), 50).share == 99
-
-  black = knowing([("black", lab(-2.0, 0.0, 0.0))])
-  expect held_back_for(lab(101.0, 0.0, 0.0), 50, black)
-    == Mix { shots: [Shot { colorant: "black", grams: 5050 }], miss: lab(0.0, 0.0, 0.0) }
-}
-
 // A slow model in whole numbers, so nothing is lost to rounding. It shares no code with `best`.
 // An effect is for 1 g in each kg, and the miss and the tolerance are in tenths.
 data Model { effects: List<List<Int>>, miss: List<Int>, tolerance: Int, kg: Int }
@@ -303,7 +265,7 @@ fn Model.compare(self, strength: F64, share: Share) {
   need = Need { ticket, miss: color_of(@miss).times(0.1), learned, strength }
   mix = best(need)
   expect share_text(mix) == @best()
-  expect share_text(mix?.held_back(share, need)) == @best(share)
+  expect share_text(mix.map(full => held_back(full, share, need))) == @best(share)
 }
 
 // Small whole effects often tie, or lie in one plane.
