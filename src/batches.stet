@@ -1,6 +1,7 @@
 // What the three logs say about one batch of paint.
 import time
 import ./color { Color }
+import ./margin { is_at_most }
 
 part proofs/batches
 
@@ -58,10 +59,14 @@ pub fn dose(grams: Grams, paint: Kilograms) -> F64 { F64(grams.units) / F64(pain
 // Returns how a color differs from the target.
 pub fn Ticket.miss(self, color: Color) -> Color { color.minus(@target) }
 
-// The margin lets 51.1 be within 1 of 50.1, as it isn't in floating point.
-pub fn Ticket.allows(self, miss: Color) -> Bool { miss.length() <= @tolerance + 1.0e-9 }
+pub fn Ticket.allows(self, miss: Color) -> Bool { is_at_most(miss.length(), @tolerance) }
 
-pub fn Ticket.half_allows(self, miss: Color) -> Bool { miss.length() <= @tolerance / 2.0 + 1.0e-9 }
+// Overshoots and mending use this in place of `half_allows`. margin.stet says why.
+pub fn Ticket.half_tolerance(self) -> F64 { @tolerance / 2.0 }
+
+pub fn Ticket.half_allows(self, miss: Color) -> Bool {
+  is_at_most(miss.length(), @half_tolerance())
+}
 
 // A difference of less than a tenth of the tolerance isn't worth a mention.
 pub fn Ticket.is_closer(self, miss: Color, other_miss: Color) -> Bool {

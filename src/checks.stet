@@ -3,6 +3,7 @@ import ./batches { Batch }
 import ./color { Color }
 import ./equations { Problem }
 import ./lessons { Interval }
+import ./margin { is_clearly_above }
 import ./refit { Correction, Part }
 import ./rounds
 
@@ -90,10 +91,10 @@ fn pose(evidence: [Evidence]) -> (Problem, List<Candidate>) {
 }
 
 fn is_wild(correction: Correction, greatest_gain: F64, tolerance: F64) -> Bool {
-  not is_above(near_tie * greatest_gain, correction.gain)
-    and is_above(correction.gain, tolerance.powi(2))
-    and is_above(correction.gain, least_gain_in_squared_scatters * correction.scatter.powi(2))
+  not is_clearly_above(near_tie * greatest_gain, correction.gain)
+    and is_clearly_above(correction.gain, tolerance.powi(2))
+    and is_clearly_above(
+      correction.gain,
+      least_gain_in_squared_scatters * correction.scatter.powi(2),
+    )
 }
-
-// The margin keeps rounding from deciding between two numbers that are really equal.
-fn is_above(number: F64, limit: F64) -> Bool { number > limit * (1.0 + 1.0e-9) }

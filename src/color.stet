@@ -1,3 +1,5 @@
+import ./margin { rounding_margin }
+
 // A color as three numbers, such as CIELAB's L*, a* and b*. The difference between two colors is a
 // Color too, and its length is the color difference ΔE.
 pub data Color { l: F64, a: F64, b: F64 }
@@ -29,12 +31,11 @@ pub fn Color.cross(self, other: Color) -> Color {
 
 pub fn Color.length(self) -> F64 { @dot(self).sqrt() }
 
-// Says whether two changes are more than a right angle apart. The margin keeps rounding from
-// deciding an angle that's really a right one.
+// Says whether two changes are more than a right angle apart.
 pub fn Color.opposes(self, other: Color) -> Bool {
   claim if result { @dot(other) < 0.0 }
 
-  @dot(other) < -1.0e-9 * @length() * other.length()
+  @dot(other) < -rounding_margin * @length() * other.length()
 }
 
 expect Color { l: 52.0, a: 3.0, b: -7.0 }.minus(Color { l: 50.0, a: 0.0, b: -1.0 }).length() == 7.0

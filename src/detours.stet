@@ -69,7 +69,7 @@ fn shrinks(ticket: Ticket, push: Push, miss: Color) -> Bool {
 // A colorant's own part of a miss counts too, as ΔE hardly shows it beside a large miss in another
 // direction.
 fn helps(ticket: Ticket, push: Push, miss: Color) -> Bool {
-  shrinks(ticket, push, miss) or best_correction(push, miss).length() > ticket.tolerance / 2.0
+  shrinks(ticket, push, miss) or best_correction(push, miss).length() > ticket.half_tolerance()
 }
 
 // A push is mending if it works against what the detour has left in the paint, and the batch would
@@ -177,5 +177,6 @@ fn part_along(color: Color, whole: Color) -> Color {
 
 // A detour is over when what's still wrong with the batch isn't the excess.
 fn Detour.is_over(self, ticket: Ticket) -> Bool {
-  not @would_have_passed(ticket) and part_along(@miss, @excess()).length() <= ticket.tolerance / 2.0
+  not @would_have_passed(ticket)
+    and part_along(@miss, @excess()).length() <= ticket.half_tolerance()
 }

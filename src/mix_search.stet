@@ -1,6 +1,7 @@
 // Chooses up to three colorants, and their grams, to bring a batch's color to its target.
 import ./batches { Grams, Kilograms, Ticket, dose }
 import ./color { Color, no_change }
+import ./margin { is_clearly_above }
 import ./mixes { Mix, Need, Shot, is_usable, strong_effect, whole }
 
 // A colorant with a known effect, which has been multiplied by the batch's strength.
@@ -104,11 +105,11 @@ fn Search.is_wasteful(self, shots: [Shot], effects: [Color]) -> Bool {
     changes_alone += effects[i].times(dose(shot.grams, @need.ticket.paint)).length()
   }
 
-  // The margin keeps rounding from deciding a total that's really at the limit.
-  changes_alone > most_change_per_miss * @need.miss.length() * (1.0 + 1.0e-9)
+  is_clearly_above(changes_alone, most_change_per_miss * @need.miss.length())
 }
 
-// Rounds to the nearest 0.1 g. The margin keeps floating point from deciding a tie, which goes up.
+// Rounds to the nearest 0.1 g. A tie goes up, and the millionth keeps floating point from deciding
+// it.
 fn rounded_grams(grams_per_kilogram: F64, paint: Kilograms) -> Grams? {
   tenths = try (grams_per_kilogram * F64(paint) * 10.0 + 1.0e-6).round().to_int()
   Grams.units(try tenths.checked_mul(100))

@@ -41,7 +41,7 @@ pub fn find(ticket: Ticket, pushes: [Push], miss: Color) -> List<Overshoot> {
   if ticket.allows(miss) { return [] }
   var found = List<Overshoot>()
   for i, share in shares_to_leave_out(ticket, pushes.map(push => push.change), miss) {
-    if share * pushes[i].change.length() > ticket.tolerance / 2.0 {
+    if share * pushes[i].change.length() > ticket.half_tolerance() {
       found.push(Overshoot { push: pushes[i], share })
     }
   }

@@ -2,6 +2,7 @@
 import ./batches { Ticket }
 import ./effects { Effects }
 import ./lessons { Lesson }
+import ./margin { is_at_least }
 import ./overshoots { pushes_of, total_change }
 
 // A lower strength is ignored, since too little colorant is cheaper than too much.
@@ -23,7 +24,5 @@ pub fn find(ticket: Ticket, taught: [Lesson], learned: Effects) -> F64? {
 
   if squares == 0.0 { return none }
   strength = agreement / squares
-
-  // The margin keeps rounding from deciding a strength that's really at the limit.
-  if strength >= least_strength - 1.0e-9 { strength } else { none }
+  if is_at_least(strength, least_strength) { strength } else { none }
 }

@@ -40,6 +40,12 @@ test "a small excess counts if it's all that kept the batch from passing" {
   expect marks([add(1, "black", 400)], [draw(20, lab(49.2, -0.8, 0.0))]) == ["black 20% over"]
 }
 
+test "an excess has to be above exactly half the tolerance, with no margin" {
+  black = [add(1, "black", 400)]
+  expect marks(black, [draw(20, lab(49.5, -0.9, 0.0))]) == [""]
+  expect marks(black, [draw(20, lab(49.5 - 1.0e-10, -0.9, 0.0))]) == ["black 13% over"]
+}
+
 test "a small excess counts if it's much of the miss, though the batch would have failed anyway" {
   additions = [add(1, "black", 300), add(21, "white", 90)]
   samples = [draw(20, lab(49.1, -1.2, 0.0)), draw(40, lab(50.0, -1.2, 0.0))]
