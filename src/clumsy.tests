@@ -65,7 +65,7 @@ fn marks_in(batch: Batch) -> List<Text> {
   for i, verdict in judged(batch) {
     for each in verdict.overshoots {
       marks.push(
-        "{history[i].additions[0].at}: {each.share.to_fixed(3)} of {each.push.colorant} over"
+        "{history[i].additions[0].at}: {each.fraction.to_fixed(3)} of {each.push.colorant} over"
       )
     }
 

@@ -163,9 +163,10 @@ fn Detour.miss_without_after(
 
 // Cuts the excesses down to the parts that best account for `whole`.
 fn parts_left(ticket: Ticket, excesses: [Excess], whole: Color) -> List<Excess> {
-  shares = overshoots.shares_to_leave_out(ticket, excesses.map(excess => excess.change), whole)
+  fractions =
+    overshoots.fractions_to_leave_out(ticket, excesses.map(excess => excess.change), whole)
   List.filled_by(excesses.size, i => {
-    Excess { ..excesses[i], change: excesses[i].change.times(shares[i]) }
+    Excess { ..excesses[i], change: excesses[i].change.times(fractions[i]) }
   })
 }
 

@@ -17,7 +17,7 @@ pub data Effect { knowledge: Knowledge, lessons: Int }
 // lesson typically is from what the effects predict.
 pub data Effects { colorants: Map<Text, Effect>, scatter: F64? }
 
-// An effect whose standard error is above this share of its size isn't used.
+// An effect whose standard error is above this fraction of its size isn't used.
 const most_relative_error = 0.5
 
 pub fn Effects.of(self, colorant: Str) -> Color? {

@@ -11,8 +11,8 @@ pub data BadLog { log: LogKind, line: Int, message: Text }
 type Name = Text where not it.is_empty(), "can't be blank"
 type Coordinate = F64 where -1.0e6 <= it <= 1.0e6, "must be from -1000000 to 1000000"
 type Tolerance = F64 where 1.0e-6 <= it <= 1.0e6, "must be from 0.000001 to 1000000"
-type Weight = Kilograms where it > 0, "must be above 0"
-type Shot = Grams where it >= 0, "can't be negative"
+type PaintWeight = Kilograms where it > 0, "must be above 0"
+type ShotWeight = Grams where it >= 0, "can't be negative"
 type Minutes = F64 where 0.0 <= it <= 1.0e6, "must be from 0 to 1000000"
 
 pub type Event = load | start | stop | unload
@@ -23,7 +23,7 @@ pub data MixerRow {
   batch: Name,
   event: Event,
   mixer: Text?,
-  kg: Weight?,
+  kg: PaintWeight?,
   stir_minutes: Minutes?,
   target_l: Coordinate?,
   target_a: Coordinate?,
@@ -31,7 +31,7 @@ pub data MixerRow {
   tolerance: Tolerance?,
 }
 
-pub data DispenserRow { time: Text, batch: Name, colorant: Name, grams: Shot }
+pub data DispenserRow { time: Text, batch: Name, colorant: Name, grams: ShotWeight }
 
 pub data LabRow {
   drawn: Text,

@@ -198,7 +198,7 @@ fn darkening_cases(plan: Plan) -> List<Case> {
   [Colorant.red, :yellow, :blue, :green].map(culprit => Case { plan, culprit, partner: :black })
 }
 
-fn true_share(colorant: Str, shots: [Shot]) -> F64 {
+fn true_fraction(colorant: Str, shots: [Shot]) -> F64 {
   own = shots.filter(shot => shot.colorant.name == colorant)
   excess = own.filter(shot => shot.purpose is :excess)
   F64(excess.sum(shot => shot.dose)) / F64(own.sum(shot => shot.dose))
@@ -212,7 +212,7 @@ test "each round's overshoots, undos and lost time are what really happened" (se
     // The amount that's said to be too much is right to within half the tolerance.
     for i, verdict in trial.review.verdicts {
       for over in verdict.overshoots {
-        error = (over.share - true_share(over.push.colorant, trial.rounds[i])).abs()
+        error = (over.fraction - true_fraction(over.push.colorant, trial.rounds[i])).abs()
         expect error * over.push.change.length() < 0.5
       }
     }

@@ -21,7 +21,7 @@ const most_grams_per_kilogram = 100
 // A mix is wasteful if its shots' own ΔEs total more than this many times the batch's.
 const most_change_per_miss = 10.0
 
-// Three effects that span less than this share of the most that they could are in one plane, but
+// Three effects that span less than this fraction of the most that they could are in one plane, but
 // for rounding error.
 const least_volume = 1.0e-9
 

@@ -6,11 +6,11 @@ import ./effects { Effects }
 // All of one colorant in one round, and the change in color that it's expected to make.
 pub data Push { colorant: Text, grams: Grams, change: Color }
 
-// `share` is the part of the push, from 0 to 1, that was too much.
-pub data Overshoot { push: Push, share: F64 }
+// `fraction` is the part of the push, from 0 to 1, that was too much.
+pub data Overshoot { push: Push, fraction: F64 }
 
-// The search stops at gains below this share of the tolerance. Otherwise it would leave out large
-// amounts of two opposite colorants to mend a trace of noise.
+// The search stops at gains below this fraction of the tolerance. Otherwise it would leave out
+// large amounts of two opposite colorants to mend a trace of noise.
 const least_gain = 0.01
 
 // Colorants whose effects are unknown are left out.
@@ -27,7 +27,7 @@ pub fn total_change(pushes: [Push]) -> Color {
   total
 }
 
-pub fn Overshoot.excess(self) -> Color { @push.change.times(@share) }
+pub fn Overshoot.excess(self) -> Color { @push.change.times(@fraction) }
 
 pub fn total_excess(overshoots: [Overshoot]) -> Color {
   var total = no_change
@@ -40,9 +40,9 @@ pub fn total_excess(overshoots: [Overshoot]) -> Color {
 pub fn find(ticket: Ticket, pushes: [Push], miss: Color) -> List<Overshoot> {
   if ticket.allows(miss) { return [] }
   var found = List<Overshoot>()
-  for i, share in shares_to_leave_out(ticket, pushes.map(push => push.change), miss) {
-    if share * pushes[i].change.length() > ticket.half_tolerance() {
-      found.push(Overshoot { push: pushes[i], share })
+  for i, fraction in fractions_to_leave_out(ticket, pushes.map(push => push.change), miss) {
+    if fraction * pushes[i].change.length() > ticket.half_tolerance() {
+      found.push(Overshoot { push: pushes[i], fraction })
     }
   }
 
@@ -56,32 +56,32 @@ pub fn confirm(ticket: Ticket, suspected: [Overshoot], miss: Color) -> List<Over
   confirmed = find(ticket, excesses, miss)
   suspected.filter_map(each => {
     kept = try confirmed.first_where(other => other.push.colorant == each.push.colorant)
-    Overshoot { push: each.push, share: each.share * kept.share }
+    Overshoot { push: each.push, fraction: each.fraction * kept.fraction }
   })
 }
 
-// Keeps adjusting whichever share brings the color closest, so that the blame falls on few
+// Keeps adjusting whichever fraction brings the color closest, so that the blame falls on few
 // colorants.
-pub fn shares_to_leave_out(ticket: Ticket, changes: [Color], miss: Color) -> List<F64> {
-  var shares = List.filled(changes.size, 0.0), left = miss
+pub fn fractions_to_leave_out(ticket: Ticket, changes: [Color], miss: Color) -> List<F64> {
+  var fractions = List.filled(changes.size, 0.0), left = miss
   loop {
     trials = List.filled_by(changes.size, i => {
       change = changes[i]
       if change.dot(change) == 0.0 { return (0.0, left) }
-      share = (shares[i] + left.dot(change) / change.dot(change)).clamp(0.0, 1.0)
-      (share, left.minus(change.times(share - shares[i])))
+      fraction = (fractions[i] + left.dot(change) / change.dot(change)).clamp(0.0, 1.0)
+      (fraction, left.minus(change.times(fraction - fractions[i])))
     })
 
-    best = trials.find_min_by(((_, after)) => after.length()) else return shares
-    (share, after) = trials[best]
+    best = trials.find_min_by(((_, after)) => after.length()) else return fractions
+    (fraction, after) = trials[best]
     gain = left.length() - after.length()
 
     // The second limit ends the search when the miss dwarfs the tolerance.
     if not (gain > least_gain * ticket.tolerance and gain > 1.0e-4 * miss.length()) {
-      return shares
+      return fractions
     }
 
-    shares[best] = share
+    fractions[best] = fraction
     left = after
   }
 }

@@ -100,8 +100,8 @@ fn findings(round: Round, verdict: Verdict, learned: Effects) -> List<Text> {
 
 fn overshoot_line(overshoot: Overshoot) -> Text {
   push = overshoot.push
-  excess = overshoot.share * F64(push.grams.units) / 1000.0
-  amount = if overshoot.share > 0.99 {
+  excess = overshoot.fraction * F64(push.grams.units) / 1000.0
+  amount = if overshoot.fraction > 0.99 {
     "all"
   } else {
     "about {number_text(excess, if excess < 10.0 { 2 } else { 0 })} g"

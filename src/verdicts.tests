@@ -12,7 +12,7 @@ fn judged(additions: [Addition], samples: [Sample]) -> List<Verdict> {
 fn marks(additions: [Addition], samples: [Sample]) -> List<Text> {
   judged(additions, samples).map(verdict => {
     over =
-      verdict.overshoots.map(each => "{each.push.colorant} {(each.share * 100.0).round()}% over")
+      verdict.overshoots.map(each => "{each.push.colorant} {(each.fraction * 100.0).round()}% over")
     var undone = List<Text>()
     if verdict.repair is some(repair) {
       undone = repair.undos.map(undo => "{undo.push.colorant} undoes {undo.overshoot_round}")
