@@ -2,7 +2,8 @@
 // without the excess and without the additions that only mended it.
 import ./batches { Ticket }
 import ./color { Color, no_change }
-import ./overshoots { Overshoot, Push, total_change, total_excess }
+import ./overshoots { Overshoot, total_excess }
+import ./pushes { Push, total_change }
 
 // What's left in the paint of one colorant's excess, and the position of the latest round that
 // overshot with it.

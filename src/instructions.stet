@@ -3,13 +3,12 @@ import printf
 import ./advice { Step }
 import ./batches { Batch }
 import ./mixes { Share }
-import ./report
-import ./wording { coming_time_text, grams_text, number_text }
+import ./wording { check_line, coming_time_text, grams_text, number_text }
 
 pub fn write(batches: [Batch], share: Share = mixes.whole) -> Text {
   given = advice.give(batches, share)
   var text = ""
-  for check in given.checks { text.add(report.check_line(batches[check.batch], check)) }
+  for check in given.checks { text.add(check_line(batches[check.batch], check)) }
   for (position, step) in given.steps {
     batch = batches[position]
     line = "{batch.name} in {batch.ticket.mixer}: {step_text(batch, step)}"

@@ -1,10 +1,7 @@
 // Works out how much of a round's colorant was too much.
-import ./batches { Addition, Grams, Ticket, by_colorant, dose }
+import ./batches { Ticket }
 import ./color { Color, no_change }
-import ./effects { Effects }
-
-// All of one colorant in one round, and the change in color that it's expected to make.
-pub data Push { colorant: Text, grams: Grams, change: Color }
+import ./pushes { Push }
 
 // `fraction` is the part of the push, from 0 to 1, that was too much.
 pub data Overshoot { push: Push, fraction: F64 }
@@ -12,20 +9,6 @@ pub data Overshoot { push: Push, fraction: F64 }
 // The search stops at gains below this fraction of the tolerance. Otherwise it would leave out
 // large amounts of two opposite colorants to mend a trace of noise.
 const least_gain = 0.01
-
-// Colorants whose effects are unknown are left out.
-pub fn pushes_of(ticket: Ticket, additions: [Addition], learned: Effects) -> List<Push> {
-  by_colorant(additions).filter_map((colorant, grams) => {
-    learned.of(colorant)
-      .map(effect => Push { colorant, grams, change: effect.times(dose(grams, ticket.paint)) })
-  })
-}
-
-pub fn total_change(pushes: [Push]) -> Color {
-  var total = no_change
-  for push in pushes { total = total.plus(push.change) }
-  total
-}
 
 pub fn Overshoot.excess(self) -> Color { @push.change.times(@fraction) }
 

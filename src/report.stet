@@ -1,13 +1,12 @@
 // Puts the report together: the effects, the readings to check, each batch's story, and the totals.
-import printf
 import unicode
 import ./batches { Batch }
-import ./checks { Check }
+import ./checks
 import ./effects { Effect, Effects }
 import ./losses { Cause }
 import ./review { Review, total_lost, total_lost_to }
 import ./story
-import ./wording { color_text, grams_text, hours_text, number_text, time_text }
+import ./wording { check_line, grams_text, hours_text, number_text }
 
 pub fn write(batches: [Batch], learned: Effects) -> Text {
   // The effects and the totals are the same whichever readings get a CHECK.
@@ -66,12 +65,6 @@ fn effect_cells(effect: Effect) -> List<Text> {
 }
 
 fn unknown_cells(reason: Str) -> List<Text> { ["?", "?", "?", reason] }
-
-pub fn check_line(batch: Batch, check: Check) -> Text {
-  name = printf.replace_control_chars(batch.name)
-  sample = "batch {name}'s {time_text(batch, check.drawn)} sample"
-  "CHECK: {sample} read {color_text(check.reading)}, but {color_text(check.best)} would fit best\n"
-}
 
 fn summary_table(reviews: [Review]) -> Text {
   var rows: List<List<Text>> = [

@@ -3,7 +3,7 @@ import ./batches { Ticket }
 import ./effects { Effects }
 import ./lessons { Lesson }
 import ./margin { is_at_least }
-import ./overshoots { pushes_of, total_change }
+import ./pushes { expected_change }
 
 // A lower strength is ignored, since too little colorant is cheaper than too much.
 const least_strength = 1.1
@@ -13,8 +13,7 @@ const least_strength = 1.1
 pub fn find(ticket: Ticket, taught: [Lesson], learned: Effects) -> F64? {
   var agreement = 0.0, squares = 0.0
   for lesson in taught {
-    if lesson.additions.any(addition => learned.of(addition.colorant) is none) { continue }
-    expected = total_change(pushes_of(ticket, lesson.additions, learned))
+    expected = expected_change(ticket, lesson.additions, learned) else continue
 
     // What so small a change seems to say about the strength is mostly the readings' noise.
     if ticket.half_allows(expected) { continue }

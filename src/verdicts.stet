@@ -3,7 +3,8 @@ import ./batches { Ticket, by_colorant }
 import ./color { Color }
 import ./detours { Detour }
 import ./effects { Effects }
-import ./overshoots { Overshoot, Push, pushes_of, total_change }
+import ./overshoots { Overshoot }
+import ./pushes { Push, expected_change, pushes_of }
 import ./rounds { Round }
 
 // Mending that points against a colorant that was too much in the round at `overshoot_round`.
@@ -124,7 +125,7 @@ fn settled_misses(ticket: Ticket, history: [Round], learned: Effects) -> List<Co
   claim keeps_readings(result, ticket, history)
 
   var misses = history.map(round => round.trusted_color().map(color => ticket.miss(color)))
-  changes = history.map(round => expected_change(ticket, round, learned))
+  changes = history.map(round => expected_change(ticket, round.additions, learned))
 
   // How much predicted change each miss rests on, in ΔE.
   var doubts = List.filled(history.size, 0.0)
@@ -150,9 +151,4 @@ fn settled_misses(ticket: Ticket, history: [Round], learned: Effects) -> List<Co
   }
 
   misses
-}
-
-fn expected_change(ticket: Ticket, round: Round, learned: Effects) -> Color? {
-  if round.additions.any(addition => learned.of(addition.colorant) is none) { return none }
-  total_change(pushes_of(ticket, round.additions, learned))
 }

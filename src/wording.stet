@@ -1,6 +1,8 @@
-// How the report writes its numbers and times.
+// How the report and the advice write their numbers, times and CHECK lines.
+import printf
 import time
 import ./batches { Batch, Grams }
+import ./checks { Check }
 import ./color { Color }
 
 pub fn grams_text(grams: Grams) -> Text { "{grams.text().without_trailing_zeros()} g" }
@@ -46,6 +48,12 @@ pub fn coming_time_text(batch: Batch, at: Moment) -> Text {
   earlier = at - 24h * 146_097
   year = time.date(earlier + 1m * batch.utc_offset).year + 400
   "{year}{local_text(batch, earlier)[4..16].replace("T", " ")}"
+}
+
+pub fn check_line(batch: Batch, check: Check) -> Text {
+  name = printf.replace_control_chars(batch.name)
+  sample = "batch {name}'s {time_text(batch, check.drawn)} sample"
+  "CHECK: {sample} read {color_text(check.reading)}, but {color_text(check.best)} would fit best\n"
 }
 
 expect [0s, 59s, 15m, 1h, 26h + 61s].map(each => duration_text(each))
