@@ -33,8 +33,7 @@ No question about the spec is open.
 - Identical dispenser rows are separate shots. A row of 0 g is ignored, and a negative one refused.
 - Grams and kilograms have up to three decimals. Colors lie within ±1,000,000, a tolerance is from
   0.000001 to 1,000,000, and `stir_minutes` is at most 1,000,000.
-- Readings with the same batch and `drawn` time are of one sample, and are averaged. A CHECK gives the mean.
-- A batch's times are shown at the UTC offset of its `load` row.
+- Readings with the same batch and `drawn` time are of one sample. A CHECK gives their mean.
 
 ### Rounds
 - An addition at the very moment of a draw isn't in that sample, and doesn't make it premature.
@@ -60,8 +59,7 @@ No question about the spec is open.
   single best color is skipped.
 - A sample gets a CHECK if its gain is at least 99% of the greatest in the logs, above its batch's
   tolerance squared, and above 25 times the square of the typical miss with its best color in place.
-- A repeat isn't a lesson, so it isn't in the fit or the typical miss, and it neither brings a CHECK nor
-  takes one away.
+- A repeat isn't in the typical miss, and neither brings a CHECK nor takes one away.
 - Colorants whose doses keep a ratio to about a millionth count as one, as in the typical miss.
 - CHECK lines come straight after "A lesson is typically…", in the stories' order.
 
@@ -94,27 +92,41 @@ No question about the spec is open.
 - Tinting paint that had passed is avoidable, even if the technician meant to get closer still.
 - An avoidable round loses all its time, less any stirring that the last needed round still lacked.
 - A batch's first round is never avoidable, and nor is sampling again after a trusted sample.
+- Each round that says "not judged" or "not checked for overshoots" counts once as not fully judged.
+  If there are any, the report's last line gives their number.
 
 ### Advice
 - Advice comes from the logs alone, and not from the clock, so `sample from` may name a time that's past.
 - Batches that were loaded into one mixer at the same moment are all waiting, unless they're unloaded.
-- The time to sample from, and the stirring that's lacking, are rounded up to whole minutes.
+- If the mixer is stopped with stirring still to do, the step is to start it and stir for the time that's
+  lacking. That time, and the time to sample from, are rounded up to whole minutes.
 - With `stir_minutes` of 0, a shot at 10:25:00 gives `sample from 10:25`. A sample logged at 10:25:00
   doesn't contain that shot, so the advice is then to sample from 10:25 once more.
-- Only a batch's last two samples are compared. A repeat that agrees lifts the hold of every CHECK in its
-  batch, until more is added. A reading with a CHECK then still counts toward the batch's strength.
+- Only a batch's last two samples are compared, and only if both are trusted. If they agree, the advice
+  rests on the last, and any CHECK lines are still printed.
+
+### Mixes and strength
+- A mix is one, two or three colorants with known effects, in the amounts that come closest to the target,
+  rounded to 0.1 g. It's usable if each is above 0 g, they total at most 100 g for each kilogram, and the
+  predicted color is within tolerance.
+- A mix is wasteful if the ΔEs that its amounts would each make alone, at the batch's strength, total more
+  than ten times the batch's ΔE.
+- A mix that isn't wasteful is preferred, then a prediction within half the tolerance, then fewer colorants,
+  then fewer grams, and then earlier names.
 - No amount is advised that's too large for the dispenser's log, which is about 9 billion tonnes.
-- A batch's strength is used unrounded, and has no upper limit. Its own lessons count toward the effects
-  too, however small. Whether one is large enough for the strength goes by the net change that its
-  colorants are predicted to make, at their usual strength.
+- A batch's strength is the factor on all effects that best fits its own lessons. A lesson only counts if
+  its colorants are all known, and at their usual strength are predicted to make a net change of more than
+  half the tolerance. It counts toward the effects however small it is.
+- A strength is used from 1.1 up, unrounded and with no upper limit.
+- A reading with a CHECK still sets the strength, once a repeat agrees and the batch is advised again.
 
 ### Holding back
 - `--share` only goes with `--next`, even if it's 100. If it's given twice, only the last counts.
-- A lesson ends the holding back even if its colorant's effect is unknown.
-- The share is taken of each amount as it would be printed. Each percent is tried as it's rounded, so a
-  higher one needn't pass too.
+- Any lesson ends the holding back, even if it's too small for a strength or its colorant's effect is unknown.
+- The mix is chosen first. The share is taken of each amount as it would be printed, and is rounded to 0.1 g.
+  Each percent is tried as it's rounded, so a higher one needn't pass too.
 - A line that's held back ends with the percent that was used, even if rounding leaves its amounts as they
-  were.
+  were. A line with the whole mix has no such ending.
 
 ### Rounding
 - An amount that's halfway between two tenths of a gram is rounded up.
