@@ -1,4 +1,5 @@
-// Why a batch's last two samples, if they're trusted, are also its last two trusted samples.
+// Why the gap of a repeat is the same, whether it's found from a batch's last two samples, its last
+// two trusted ones or its last interval.
 part of advice
 
 spec fn has_gap_if_repeated(batch: Batch) -> Bool {
